@@ -1,0 +1,46 @@
+const header: Str = "hole,length_m,bore_mm,sim_pressure_pa,sim_blocked_percent\n"
+
+fn complaint(text: Str) -> Text {
+  _ = parse(text) catch e { return e.message }
+  "accepted"
+}
+
+test "the time constant agrees with one worked out by hand" {
+  // 5.371e9 Pa s/m^3 of resistance, filling 1.754 mL at one atmosphere.
+  expect time_constant(3.0, 0.8).is_near(0.0930, 0.0001)
+}
+
+test "tubes keep their order, and the simulator's cells may be empty" {
+  list = parse("{header}bow, 3, 0.8, 1500, 25\nstern,6,1,,\n")
+  expect list.tubes.map(tube => tube.hole) == ["bow", "stern"]
+  expect list.tubes[0].time_constant == time_constant(3.0, 0.8)
+  expect list.truths == [Truth { pressure: 1500.0, blocked_percent: 25.0 }, Truth {}]
+}
+
+test "the simulator's columns may be left out" {
+  expect parse("bore_mm, hole, length_m\n0.8,bow,3\n").truths == [Truth {}]
+}
+
+test "a bad row is refused with its line" {
+  (row, message) = each(
+    ("Bow,3,1,,", "hole Bow is listed twice"),
+    ("\"a\nb\",3,1,,", "the hole's name has a control character"),
+    (" ,3,1,,", "the hole has no name"),
+    ("b,0,1,,", "length_m must be from 0.01 to 100"),
+    ("b,101,1,,", "length_m must be from 0.01 to 100"),
+    ("b,3,0,,", "bore_mm must be from 0.1 to 10"),
+    ("b,3,11,,", "bore_mm must be from 0.1 to 10"),
+    ("b,3,1,-1e6,", "sim_pressure_pa must be from -100000 to 100000"),
+    ("b,3,1,,101", "sim_blocked_percent must be from 0 to 100"),
+  )
+
+  expect complaint("{header}bow,3,1,,\n{row}\n") == "line 3: {message}"
+}
+
+test "a file that isn't a list of tubes is refused" {
+  expect complaint(each("", header)) == "there are no tubes"
+  expect complaint("hole,length_m,bore_mm,sim_presure_pa\n") == "unknown column \"sim_presure_pa\""
+  expect complaint("hole,length_m\nbow,3\n").contains("bore_mm")
+  expect complaint("{header}bow,{each("long", "NaN")},1,,\n").contains("length_m")
+  expect complaint("{header}bow,3\n").contains("line 2")
+}
