@@ -1,0 +1,16 @@
+import ./simulator { Faults, Tank }
+import ./tow { Tow }
+import ./tubes { Truth, Tube, TubeList }
+
+// Clear tubes that all have the same time constant, to holes h0, h1 and so on.
+pub fn clear_tubes(pressures: [F64], time_constant: F64 = 0.1) -> TubeList {
+  TubeList {
+    tubes: List.filled_by(pressures.size, i => Tube { hole: "h{i}", time_constant }),
+    truths: pressures.map(pressure => Truth { pressure }),
+  }
+}
+
+// Its runs have 4 s of speeding up, 11 s at speed and 4 s of braking.
+pub fn tank_with(pressures: [F64], faults: Faults = Faults {}) -> Tank {
+  Tank.new(clear_tubes(pressures), Tow { length: 30.0 }, faults, 1)
+}

@@ -1,0 +1,44 @@
+// The hardware, as the scanner sees it: a rotary valve, one pressure sensor and the carriage.
+
+// The valve's ports, in the order that it reaches them. It turns only one way.
+pub const zero_port = 0       // is open to still air, and has the index mark
+pub const reference_port = 1  // has a steady pressure that's far from zero
+pub const first_hole_port = 2
+
+// The data sheet.
+pub const step_time = 20ms
+pub const sample_time = 2ms
+pub const vent_time = 100ms  // for the sensor to reach the zero or reference port's pressure
+pub const reference_pressure = 500.0  // Pa
+pub const pascals_per_count = 0.25
+pub const sensor_noise = 1.0  // Pa, the standard deviation of one sample
+
+// Braking counts as accelerating.
+pub type Motion = at_rest | accelerating | steady
+
+// The counts stop at the ends of their range.
+pub data Sample { counts: i16, motion: Motion }
+
+pub port Rig {
+  // The time since the sensor was switched on.
+  now() readonly -> Duration
+  wait(time: Duration)
+
+  // Shuts the sensor off, with the pressure that it has, and sends the valve one step. Returns
+  // whether the index mark shows afterward, which is all that the valve says of where it is.
+  step() -> Bool
+
+  // Connects the sensor to the port that the valve is at.
+  open()
+
+  // Reads the sensor, which has to be connected, and then lets `sample_time` pass.
+  sample() -> Sample
+
+  motion() readonly -> Motion
+
+  // Starts a run. The carriage has to be at rest at the head of the tank, where it is at first.
+  launch()
+
+  // Brings the carriage back from the end of a run, and waits until the water is calm.
+  return_carriage()
+}
