@@ -1,0 +1,121 @@
+// Decides, a sample at a time, when a tube has shown enough of its curve.
+//
+// The samples are averaged into a fixed number of bins, which are merged in pairs when they run
+// out. The averages of an exponential are an exponential with the same level, so the fit loses
+// little, and takes the same time and memory however long the valve stays.
+import ./fit { Fit }
+import ./rig
+
+pub type Tolerance = F64 where 0.5 <= it <= 100.0, "must be from 0.5 to 100"  // Pa
+
+const max_bins = 32
+const min_bins = max_bins / 2
+
+// The test is repeated until it passes, which favors lucky noise, so these margins are wide.
+const level_errors_per_tolerance = 6.0
+const ratio_errors = 5.0
+
+// A smaller change than this, in Pa, says nothing about the tube.
+const min_change = 8.0 * rig.sensor_noise
+
+// However good a fit looks, it has to have seen this many of its own time constants.
+const min_time_constants = 1.5
+
+// These are multiples of the time constant that the tube should have.
+const patience = 2.0  // how long to look before giving up
+pub const suspect_slowness = 2
+pub const hopeless_slowness = 10
+
+// Levels are in Pa, with the sensor's drift still in them.
+pub type Verdict =
+  | settled(Settled)
+  | still(F64)  // The reading stayed at this level. The tube is sealed, or the hole is at it too.
+  | too_slow
+  | over_range
+
+pub data Settled {
+  level: F64,
+  drift_delay: Duration,  // the level has the drift as of this long after the first sample
+  time_constant: F64,     // in seconds
+}
+
+pub type Curve {
+  expected_time_constant: F64,
+  tolerance: Tolerance,
+  first_level: F64? = none,
+  bins: [F64; max_bins] = [0.0; max_bins],
+  bin_count: Size = 0,
+  bin_width: Size = 1,  // in samples
+  partial_sum: Int = 0,
+  partial_count: Size = 0,
+  // Whether the latest fit shows a tube that's clearly slower than it should be.
+  pub readonly looks_slow: Bool = false,
+}
+
+pub fn Curve.new(expected_time_constant: F64, tolerance: Tolerance) -> Curve {
+  Curve { expected_time_constant, tolerance }
+}
+
+// Takes the next sample, the first of which is from the moment that the port opened. Returns none
+// while more are needed.
+pub fn Curve.add(edit self, counts: i16) -> Verdict? {
+  claim never allocates
+
+  if counts == i16.min_value() or counts == i16.max_value() { return :over_range }
+  first_level = @first_level else F64(counts) * rig.pascals_per_count
+  @first_level = first_level
+  @partial_sum += counts
+  @partial_count += 1
+  if @partial_count < @bin_width { return none }
+
+  @close_bin()
+  if @bin_count < min_bins { return none }
+  @judge(first_level)
+}
+
+fn Curve.close_bin(edit self) {
+  @bins[@bin_count] = F64(@partial_sum) / F64(@bin_width) * rig.pascals_per_count
+  @bin_count += 1
+  (@partial_sum, @partial_count) = (0, 0)
+  if @bin_count < max_bins { return }
+
+  for index in 0..min_bins {
+    @bins[index] = (@bins[2 * index] + @bins[2 * index + 1]) / 2.0
+  }
+
+  @bin_count = min_bins
+  @bin_width *= 2
+}
+
+fn Curve.judge(edit self, first_level: F64) -> Verdict? {
+  seconds = @bin_seconds() * F64(@bin_count)
+  may_give_up = seconds >= patience * @expected_time_constant
+  latest = @bins[@bin_count - 1]
+  if (latest - first_level).abs() < min_change {
+    return if may_give_up { :still(latest) } else { none }
+  }
+
+  found = fit.exponential(@bins[..@bin_count], rig.sensor_noise / F64(@bin_width).sqrt())
+  @looks_slow = @is_surely_slower(found, suspect_slowness)
+  time_constant = -@bin_seconds() / found.ratio.ln()
+  if seconds >= min_time_constants * time_constant
+      and found.level_error * level_errors_per_tolerance <= @tolerance {
+    drift_delay = @time_of_bin(found.level_index)
+    return :settled(Settled { level: found.level, drift_delay, time_constant })
+  }
+
+  if may_give_up and @is_surely_slower(found, hopeless_slowness) { :too_slow } else { none }
+}
+
+fn Curve.is_surely_slower(self, found: Fit, times: Int) -> Bool {
+  limit = (-@bin_seconds() / (F64(times) * @expected_time_constant)).exp()
+  found.ratio - ratio_errors * found.ratio_error > limit
+}
+
+fn Curve.bin_seconds(self) -> F64 { (rig.sample_time * @bin_width).float_seconds() }
+
+// The time from the first sample to the middle of the bin at this index.
+fn Curve.time_of_bin(self, index: F64) -> Duration {
+  samples = (index + 0.5) * F64(@bin_width) - 0.5
+  rig.sample_time * (samples.round().to_int() else panic("a settled fit is finite"))
+}

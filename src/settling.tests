@@ -1,0 +1,62 @@
+import random
+
+// A tube that should have a time constant of 0.1 s.
+data Trial { from: F64 = 0.0, to: F64, time_constant: F64 = 0.1, tolerance: Tolerance = 2.0 }
+
+data Ending { verdict: Verdict, seconds: F64, looks_slow: Bool }
+
+fn Trial.run(self, seed: Int = 1) -> Ending {
+  var curve = Curve.new(0.1, @tolerance), rng = random.new(seed)
+  for index in 0..30_000 {
+    seconds = F64(index) * 0.002
+    pascals = @to + (@from - @to) * (-seconds / @time_constant).exp() + rng.normal()
+    counts = i16((pascals * 4.0).round().to_int_clamped(-32768, 32767))
+    if curve.add(counts) is some(verdict) {
+      return Ending { verdict, seconds, looks_slow: curve.looks_slow }
+    }
+  }
+
+  panic("there was no verdict in a minute")
+}
+
+fn Ending.settled(self) -> Settled {
+  :settled(found) = @verdict else panic("the verdict is {@verdict}")
+  found
+}
+
+test "it moves on long before the reading itself is within the tolerance" {
+  ending = (Trial { to: 2000.0 }).run()
+  expect ending.settled().level.is_near(2000.0, 2.0)
+  expect ending.settled().time_constant.is_near(0.1, 0.001)
+  expect ending.seconds < 0.69 / 2.0  // The reading itself takes ln(1000) time constants.
+}
+
+test "a clear tube settles within the tolerance, and isn't suspected" (seed: u32) {
+  var rng = random.new(seed)
+  from = 4000.0 * rng.float() - 2000.0
+  to = from + each(-1.0, 1.0) * 20.0 * F64(250).pow(rng.float())
+  tolerance: Tolerance = each(0.5, 2.0, 100.0)
+  ending = (Trial { from, to, tolerance, time_constant: 0.125 * rng.float() + 0.00001 }).run(seed)
+  expect ending.settled().level.is_near(to, tolerance)
+  expect not ending.looks_slow
+}
+
+test "a pinched tube is measured, but looks slow" {
+  ending = (Trial { to: -600.0, time_constant: 0.5 }).run()
+  expect ending.settled().level.is_near(-600.0, 2.0) and ending.looks_slow
+}
+
+test "a nearly sealed tube is given up early" {
+  ending = (Trial { to: 1500.0, time_constant: 5.0 }).run()
+  expect ending.verdict == :too_slow and ending.seconds < 0.5
+}
+
+test "a reading that doesn't move is never taken as settled" {
+  trial =
+    each(Trial { from: 300.0, to: 900.0, time_constant: 1.0e9 }, Trial { from: 300.0, to: 301.0 })
+  expect trial.run().verdict is :still(level) and level.is_near(300.0, 3.0)
+}
+
+test "a clipped sample ends the curve" {
+  expect (Trial { to: each(-50_000.0, 50_000.0) }).run().verdict == :over_range
+}
