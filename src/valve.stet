@@ -1,0 +1,34 @@
+// Steps the valve, and checks its index mark at every step.
+import ./rig { Rig }
+
+// The mark showed in the middle of a turn, or didn't at its end.
+pub data MisplacedMark {}
+
+// One turn of the valve, from the mark round to the mark.
+pub type Turn { pub readonly ports: Size, pub readonly steps: Size = 0 }
+
+// The valve has to be at the mark.
+pub fn Turn.new(ports: Size) -> Turn { Turn { ports } }
+
+pub fn Turn.advance_to(edit self, port: Size) {
+  require @steps < port <= @ports
+
+  while @steps < port {
+    @steps += 1
+    if Rig.step() != (@steps == @ports) { fail MisplacedMark {} }
+  }
+}
+
+pub fn Turn.finish(edit self) { @advance_to(@ports) }
+
+// A slipping valve can need more than one turn, or jump over the mark.
+const search_turns = 3
+
+// Steps from wherever the valve is until the mark shows, and returns whether it did.
+pub fn find_mark(ports: Size) -> Bool {
+  for _ in 0..search_turns * ports {
+    if Rig.step() { return true }
+  }
+
+  false
+}
