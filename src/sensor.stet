@@ -1,0 +1,75 @@
+// Takes readings: a hole's curve, and the zero port's level. No other module reads the sensor.
+import ./rig { Rig }
+import ./settling { Curve, Tolerance, Verdict }
+
+// The drift is taken to be a straight line between two zeros, so they can't be much further apart.
+pub const max_dwell = 60s
+
+const zero_errors_per_tolerance = 10.0
+
+// What the sensor shows, in Pa, when it should show nothing.
+pub data Zero { time: Duration, level: F64 }
+
+pub type Ending = decided(Verdict) | interrupted | out_of_time
+
+// One stay at a hole.
+pub data Visit { ending: Ending, start: Duration, dwell: Duration, looks_slow: Bool }
+
+pub fn wait_while_accelerating() {
+  while Rig.motion() is :accelerating { Rig.wait(rig.sample_time) }
+}
+
+// Follows the hole that the valve is at, for as long as the carriage holds its speed.
+pub fn watch(time_constant: F64, tolerance: Tolerance) -> Visit {
+  var curve = Curve.new(time_constant, tolerance)
+  start = Rig.now()
+  Rig.open()
+  ending = follow(edit curve)
+  Visit { ending, start, dwell: Rig.now() - start, looks_slow: curve.looks_slow }
+}
+
+fn follow(edit curve: Curve) -> Ending {
+  for _ in 0..max_dwell / rig.sample_time {
+    sample = Rig.sample()
+    if sample.motion is not :steady { return :interrupted }
+    if curve.add(sample.counts) is some(verdict) { return :decided(verdict) }
+  }
+
+  :out_of_time
+}
+
+// Reads the zero port, which the valve has to be at. That works at rest as well as at speed.
+pub fn read_zero(tolerance: Tolerance) -> Zero {
+  samples = (zero_errors_per_tolerance * rig.sensor_noise / tolerance).powi(2).ceil().to_int()
+    else panic("a tolerance isn't 0")
+  Rig.open()
+  Rig.wait(rig.vent_time)
+  loop {
+    wait_while_accelerating()
+    if average(samples) is some(zero) { return zero }
+  }
+}
+
+// Returns none if the carriage accelerates before it's done.
+fn average(samples: Int) -> Zero? {
+  start = Rig.now()
+  var total = 0
+  for _ in 0..samples {
+    sample = Rig.sample()
+    if sample.motion is :accelerating { return none }
+    total += sample.counts
+  }
+
+  Zero {
+    time: start + rig.sample_time * (samples - 1) / 2,
+    level: F64(total) / F64(samples) * rig.pascals_per_count,
+  }
+}
+
+// The sensor's drift at a time between two zeros, or a little after them.
+pub fn drift_at(time: Duration, opening: Zero, closing: Zero) -> F64 {
+  require opening.time < closing.time
+
+  share = (time - opening.time).float_seconds() / (closing.time - opening.time).float_seconds()
+  opening.level + share * (closing.level - opening.level)
+}

@@ -1,0 +1,44 @@
+import ./helpers { clear_tubes, tank_with }
+import ./simulator { Faults, Tank }
+import ./tow { Tow }
+
+fn launch_at_first_hole() {
+  for _ in 0..rig.first_hole_port { _ = Rig.step() }
+  Rig.launch()
+}
+
+test "a hole is measured at speed" with Rig = tank_with([700.0]) {
+  launch_at_first_hole()
+  wait_while_accelerating()
+  visit = watch(0.1, 2.0)
+  expect visit.ending is :decided(:settled(found)) and found.level.is_near(700.0, 2.0)
+  expect visit.start == 4040ms and visit.dwell < 500ms
+}
+
+test "speeding up, braking or standing still interrupts a visit" with Rig = tank_with([700.0]) {
+  launch_at_first_hole()
+  Rig.wait(each(1s, 14_950ms, 20s))
+  expect watch(0.1, 2.0).ending == :interrupted
+}
+
+test "a visit ends after a minute" {
+  with Rig = Tank.new(clear_tubes([700.0], 100.0), Tow { length: 200.0 }, Faults {}, 1) {
+    launch_at_first_hole()
+    wait_while_accelerating()
+    visit = watch(100.0, 2.0)
+    expect visit.ending == :out_of_time and visit.dwell == 60s
+  }
+}
+
+test "a zero that braking cuts short is taken again at rest" with Rig = tank_with([0.0]) {
+  Rig.launch()
+  Rig.wait(14_880ms)
+  zero = read_zero(2.0)
+  expect zero.time == 19_024ms and zero.level.is_near(0.0, 1.0)
+}
+
+test "the drift is a straight line through two zeros" {
+  opening = Zero { time: 10s, level: 4.0 }
+  closing = Zero { time: 20s, level: 6.0 }
+  expect [10s, 15s, 25s].map(time => drift_at(time, opening, closing)) == [4.0, 5.0, 7.0]
+}
