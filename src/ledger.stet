@@ -1,0 +1,68 @@
+// Keeps one entry for each hole, so that none can be lost or reported twice.
+
+// Why a hole wasn't measured.
+pub table Reason | explanation: Str {
+  no_response    | "the tube didn't respond"
+  too_slow       | "the tube is far too slow"
+  over_range     | "beyond the sensor's range"
+  run_too_short  | "didn't settle in a whole run"
+  dwell_too_long | "didn't settle in a minute"
+  out_of_runs    | "no runs were left"
+  valve_fault    | "the valve failed"
+}
+
+pub data Measurement { pressure: F64, time_constant: F64, dwell: Duration, run: Size }
+
+pub type Finding = measured(Measurement) | missed(Reason)
+
+pub data Outcome { finding: Finding, suspects_blockage: Bool = false }
+
+pub type Entry = waiting | done(Outcome)
+
+pub type Ledger { pub readonly entries: List<Entry> }
+
+pub fn Ledger.new(holes: Size) -> Ledger {
+  claim result.entries.size == holes and result.entries.all(entry => entry is :waiting)
+
+  Ledger { entries: List.filled(holes, Entry.waiting) }
+}
+
+pub fn Ledger.is_complete(self) -> Bool { @entries.all(entry => entry is :done(_)) }
+
+// A hole that's done can't be recorded again.
+pub fn Ledger.record(edit self, hole: Size, entry: Entry) {
+  require hole < @entries.size and @entries[hole] is not :done(_)
+  claim @entries.size == (old @entries).size and identical(@entries[hole], entry)
+  claim every other in 0..@entries.size {
+    other == hole or identical(@entries[other], (old @entries)[other])
+  }
+
+  @entries[hole] = entry
+}
+
+// Returns each hole's outcome. `stopped_by` is why the survey stopped early, if it did.
+pub fn Ledger.outcomes(self, stopped_by: Reason?) -> List<Outcome> {
+  require stopped_by is not none or @is_complete()
+  claim result.size == @entries.size
+  claim every hole in 0..@entries.size {
+    if @entries[hole] is :done(outcome) {
+      identical(result[hole], outcome)
+    } else {
+      result[hole].finding is :missed(reason) and reason == stopped_by
+    }
+  }
+
+  @entries.map(entry => {
+    if entry is :done(outcome) { return outcome }
+    Outcome { finding: :missed(stopped_by else panic("the ledger is complete")) }
+  })
+}
+
+test "holes that aren't done get the reason that the survey stopped" {
+  clipped = Outcome { finding: :missed(:over_range) }
+  left_over = Outcome { finding: :missed(:out_of_runs) }
+  var ledger = Ledger.new(3)
+  ledger.record(1, :done(clipped))
+  expect not ledger.is_complete()
+  expect ledger.outcomes(:out_of_runs) == [left_over, clipped, left_over]
+}
