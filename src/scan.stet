@@ -1,0 +1,148 @@
+// Runs the survey, a lap at a time. A lap is one turn of the valve: it leaves the zero port, stops
+// at some holes, and comes round to the mark and the zero port again. What it saw goes in the
+// ledger only then, so a misplaced mark leaves those holes waiting for another lap.
+import ./ledger { Entry, Ledger, Measurement, Outcome, Reason }
+import ./rig { Rig }
+import ./sensor { Visit, Zero }
+import ./settling { Tolerance }
+import ./tubes { Tube }
+import ./valve { MisplacedMark, Turn }
+
+// A lap heads back to the zero port once its zero is this old.
+const zero_interval = 15s
+
+// After this many misplaced marks in a row, the valve isn't worth any more tank time.
+const max_bad_laps = 5
+
+pub data Settings { tolerance: Tolerance, max_runs: Int? = none }
+
+pub data Tally {
+  runs: Size = 0,
+  zeros: List<Zero> = [],
+  misplaced_marks: Size = 0,
+  discarded_visits: Size = 0,
+}
+
+// The outcomes are in the order of the tubes.
+pub data Survey { outcomes: List<Outcome>, tally: Tally }
+
+type Scanner {
+  tubes: List<Tube>,
+  settings: Settings,
+  ledger: Ledger,
+  tally: Tally = Tally {},
+  is_launched: Bool = false,
+  fresh_zero: Zero? = none,  // one that has just closed a lap, and can open the next
+  unconfirmed_visits: Size = 0,
+}
+
+data Stop { hole: Size, visit: Visit, had_whole_run: Bool }
+
+pub fn survey(tubes: [Tube], settings: Settings) -> Survey {
+  var scanner = Scanner { tubes, settings, ledger: Ledger.new(tubes.size) }
+  stopped_by = scanner.take_laps()
+  Survey { outcomes: scanner.ledger.outcomes(stopped_by), tally: scanner.tally }
+}
+
+fn Scanner.ports(self) -> Size { rig.first_hole_port + @tubes.size }
+
+// Returns why it stopped with holes still waiting, if it did.
+fn Scanner.take_laps(edit self) -> Reason? {
+  if not valve.find_mark(@ports()) { return :valve_fault }
+  var bad_laps = 0
+  while not @ledger.is_complete() {
+    if @is_launched and Rig.motion() is :at_rest {
+      if @settings.max_runs is some(limit) and @tally.runs >= limit { return :out_of_runs }
+      Rig.return_carriage()
+      @is_launched = false
+      @fresh_zero = none
+    }
+
+    @take_lap() catch MisplacedMark(_) {
+      @tally.misplaced_marks += 1
+      @tally.discarded_visits += @unconfirmed_visits
+      bad_laps += 1
+      if bad_laps == max_bad_laps or not valve.find_mark(@ports()) { return :valve_fault }
+      continue
+    }
+
+    bad_laps = 0
+  }
+
+  none
+}
+
+fn Scanner.take_lap(edit self) {
+  @unconfirmed_visits = 0
+  opening = @fresh_zero.take() else @read_zero()
+  var turn = Turn.new(@ports())
+  stops = @visit_holes(edit turn, opening)
+  turn.finish()
+
+  closing = @read_zero()
+  @fresh_zero = closing
+  for stop in stops {
+    if stop.entry(opening, closing, @tally.runs) is some(entry) { @ledger.record(stop.hole, entry) }
+  }
+}
+
+fn Scanner.read_zero(edit self) -> Zero {
+  zero = sensor.read_zero(@settings.tolerance)
+  @tally.zeros.push(zero)
+  zero
+}
+
+fn Scanner.visit_holes(edit self, edit turn: Turn, opening: Zero) -> List<Stop> {
+  var stops = List<Stop>()
+  for hole in 0..@tubes.size {
+    if @ledger.entries[hole] is :done(_) { continue }
+    turn.advance_to(rig.first_hole_port + hole)
+
+    // The valve is in place before a run starts, so that its first hole has all the time there is.
+    had_whole_run = not @is_launched
+    if had_whole_run { @launch() }
+    visit = sensor.watch(@tubes[hole].time_constant, @settings.tolerance)
+    stops.push(Stop { hole, visit, had_whole_run })
+    @unconfirmed_visits += 1
+
+    // A sensor that's over its range has to be vented, or it would clip at the next hole too.
+    if visit.ending is :interrupted | :decided(:over_range) { break }
+    if Rig.now() - opening.time >= zero_interval { break }
+  }
+
+  stops
+}
+
+fn Scanner.launch(edit self) {
+  Rig.launch()
+  @is_launched = true
+  @tally.runs += 1
+  sensor.wait_while_accelerating()
+}
+
+// Returns none if the hole has to be carried over.
+fn Stop.entry(self, opening: Zero, closing: Zero, run: Size) -> Entry? {
+  match @visit.ending {
+    :decided(:settled(found)) => {
+      drift = sensor.drift_at(@visit.start + found.drift_delay, opening, closing)
+      measurement = Measurement {
+        pressure: found.level - drift,
+        time_constant: found.time_constant,
+        dwell: @visit.dwell,
+        run,
+      }
+
+      :done(Outcome { finding: :measured(measurement), suspects_blockage: @visit.looks_slow })
+    }
+    :decided(:still(_)) => missed(:no_response, true)
+    :decided(:too_slow) => missed(:too_slow, true)
+    :decided(:over_range) => missed(:over_range, @visit.looks_slow)
+    :out_of_time => missed(:dwell_too_long, @visit.looks_slow)
+    :interrupted if @had_whole_run => missed(:run_too_short, @visit.looks_slow)
+    :interrupted => none
+  }
+}
+
+fn missed(reason: Reason, suspects_blockage: Bool) -> Entry {
+  :done(Outcome { finding: :missed(reason), suspects_blockage })
+}

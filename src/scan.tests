@@ -1,0 +1,114 @@
+import ./helpers { clear_tubes }
+import ./simulator { Faults, Tank }
+import ./tow { Tow }
+import ./tubes { TubeList }
+
+const usual = Settings { tolerance: 2.0 }
+const long_tow = Tow { length: 200.0 }
+const short_tow = Tow { length: 11.0 }  // 1.5 s at speed
+
+fn simulate_survey(
+  list: TubeList,
+  tow: Tow = long_tow,
+  faults: Faults = Faults {},
+  settings: Settings = usual,
+  seed: Int = 1,
+) -> Survey {
+  with Rig = Tank.new(list, tow, faults, seed) { survey(list.tubes, settings) }
+}
+
+// Pressures that are all far apart, so that a reading from the wrong hole can't pass.
+fn staircase(count: Size) -> List<F64> { List.filled_by(count, i => 150.0 * F64(i) - 1000.0) }
+
+// Says "ok" for a hole that was measured to within 2 Pa, and adds "?" for a suspected blockage.
+fn Survey.marks(self, truths: [F64]) -> Text {
+  expect @outcomes.size == truths.size
+  marks = List.filled_by(truths.size, hole => {
+    mark: Text = match @outcomes[hole].finding {
+      :measured(found) => if found.pressure.is_near(truths[hole], 2.0) { "ok" } else { "WRONG" }
+      :missed(reason) => reason.name
+    }
+
+    if @outcomes[hole].suspects_blockage { "{mark}?" } else { mark }
+  })
+
+  marks.join(" ")
+}
+
+fn Survey.is_all_ok(self, truths: [F64]) -> Bool {
+  @marks(truths).words().all(mark => mark == "ok")
+}
+
+test "holes that don't fit in a run are carried into the next, through the drift" {
+  truths = staircase(16)
+  found = simulate_survey(clear_tubes(truths), short_tow, Faults { drift: 300.0 })
+  expect found.is_all_ok(truths)
+  expect 3 <= found.tally.runs <= 4
+}
+
+test "a long run goes back to the zero port" {
+  truths = staircase(20)
+  found = simulate_survey(clear_tubes(truths, 1.0), long_tow, Faults { drift: -500.0 })
+  expect found.is_all_ok(truths) and found.tally.runs == 1
+  zeros = found.tally.zeros
+  expect zeros.size >= 4
+  for index in 1..zeros.size { expect zeros[index].time - zeros[index - 1].time < 20s }
+}
+
+test "a slip at any step is caught, and no hole gets another's pressure" {
+  truths = staircase(6)
+  step = each(1..=32)
+  faults = each(Faults { missed_steps: [step] }, Faults { doubled_steps: [step] })
+  expect simulate_survey(clear_tubes(truths), short_tow, faults).is_all_ok(truths)
+}
+
+test "a misplaced mark sends back even the holes that came before the slip" {
+  // Finding the mark takes 8 steps, so this is the last step of the first lap.
+  found = simulate_survey(clear_tubes(staircase(6)), faults: Faults { missed_steps: [16] })
+  expect found.tally.misplaced_marks == 1 and found.tally.discarded_visits == 6
+  expect found.is_all_ok(staircase(6))
+}
+
+test "a jammed valve keeps what was confirmed, and nothing since" {
+  truths = staircase(6)
+  lost = "valve_fault valve_fault valve_fault"
+  (jam_step, marks) = each(
+    (3, "{lost} {lost}"),
+    (14, "{lost} {lost}"),
+    (17, "ok ok ok {lost}"),  // on the mark
+    (23, "ok ok ok {lost}"),
+  )
+
+  found = simulate_survey(clear_tubes(truths, 0.15), short_tow, Faults { jam_step })
+  expect found.marks(truths) == marks
+}
+
+test "the last run leaves the other holes with a reason" {
+  truths = staircase(5)
+  settings = Settings { ..usual, max_runs: 1 }
+  found = simulate_survey(clear_tubes(truths, 0.15), short_tow, settings: settings)
+  expect found.marks(truths) == "ok ok ok out_of_runs out_of_runs" and found.tally.runs == 1
+}
+
+test "a tube that needs more than a run gets one whole run, and holds up no others" {
+  truths = staircase(3)
+  var list = clear_tubes(truths)
+  list.tubes[1].time_constant = 5.0
+  found = simulate_survey(list, short_tow)
+  expect found.marks(truths) == "ok run_too_short ok" and found.tally.runs <= 3
+}
+
+test "blockages are suspected, and measured where they can be" {
+  truths = staircase(5)
+  var list = clear_tubes(truths)
+  for (hole, percent) in [(1, 55.0), (2, 80.0), (3, 100.0)] {
+    list.truths[hole].blocked_percent = percent
+  }
+
+  expect simulate_survey(list).marks(truths) == "ok ok? too_slow? no_response? ok"
+}
+
+test "a hole beyond the sensor's range doesn't spoil the next" {
+  truths = [100_000.0, 300.0]
+  expect simulate_survey(clear_tubes(truths)).marks(truths) == "over_range ok"
+}
