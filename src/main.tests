@@ -1,5 +1,5 @@
 // These tests run the real main on a simulated machine.
-import server/scenarios { CommandResult, run_command }
+import server/scenarios { CommandResult, run_command, start_command }
 
 const three_tubes: Str = "hole,length_m,bore_mm\nbow,3,0.8\nmid,4,0.8\nstern,6,0.8\n"
 
@@ -11,16 +11,64 @@ fn refusal(message: Str) -> CommandResult {
   CommandResult { exit_code: 2, stderr: "towscan: {message}\n" }
 }
 
-test "the tubes are listed" with scenarios {
+// The pressures in a report's rows.
+fn pressures(report: Str) -> List<F64> {
+  report.lines().filter_map(line => (try line.words().get(1)).to_float()).first_items(3).map(p => p)
+}
+
+test "a survey prints each hole's pressure" with scenarios {
+  input = "hole,length_m,bore_mm,sim_pressure_pa\na,3,0.8,1500\nb,4,0.8,-320\nc,6,0.8,75\n"
   with_tool(() => {
-    expect run_command("tubes.csv").stdout == "bow 0.093\nmid 0.142\nstern 0.266\n"
+    result = run_command("- --run-length 10 --tolerance 1", input: input)
+    expect result.exit_code == 0 and result.stderr == ""
+    [a, b, c] = pressures(result.stdout) else panic("{result.stdout}")
+    expect a.is_near(1500.0, 1.0) and b.is_near(-320.0, 1.0) and c.is_near(75.0, 1.0)
+    expect result.stdout.ends_with("No blockages are suspected.\n")
+  })
+}
+
+test "the options reach the scanner and the simulator" with scenarios {
+  (options, exit_code, words) = each(
+    ("--run-length 9 --max-runs 1", 1, "no runs were left"),
+    ("--run-length 5 --speed 1 --acceleration 2", 0, "Measured 3 of 3 holes in 1 run."),
+    ("--run-length 30 --sim-miss-step 8", 0, "misplaced 1 time, which threw away 3 readings"),
+    ("--run-length 30 --sim-double-step 7", 0, "misplaced 1 time"),
+    ("--run-length 30 --sim-jam-step 1", 1, "not measured: the valve failed"),
+    ("--run-length 30 --sim-drift -500", 0, "drifted -2."),
+  )
+
+  with_tool(() => {
+    result = run_command("tubes.csv {options}")
+    expect result.exit_code == exit_code and result.stdout.contains(words)
+  })
+}
+
+test "the same seed gives the same survey" with scenarios {
+  with_tool(() => {
+    first = run_command("tubes.csv --run-length 30")
+    expect run_command("tubes.csv --run-length 30 --sim-seed 1") == first
+    expect run_command("tubes.csv --run-length 30 --sim-seed 2") != first
   })
 }
 
 test "input that can't be used is refused" with scenarios {
   with_tool(() => {
-    expect run_command("x") == refusal("\"x\": no such file or folder")
-    expect run_command("-", input: "{three_tubes}mid,1,1\n")
+    expect run_command("x --run-length 30") == refusal("\"x\": no such file or folder")
+    expect run_command("- --run-length 30", input: "{three_tubes}mid,1,1\n")
       == refusal("line 5: hole mid is listed twice")
+    expect run_command("tubes.csv --run-length 8")
+      == refusal("the run is too short, since speeding up and braking alone take 8.0 m")
+    for option in ["--speed 0", "--acceleration NaN", "--tolerance 0.1", "--max-runs 0"] {
+      result = run_command("tubes.csv --run-length 30 {option}")
+      expect result.exit_code == 2 and result.stdout == ""
+    }
+  })
+}
+
+test "a report that's lost has its own exit code" with scenarios {
+  with_tool(() => {
+    process = start_command("tubes.csv --run-length 30")
+    process.close_output()
+    expect process.wait_for_exit(1m) == 3
   })
 }

@@ -26,6 +26,10 @@ pub data Tally {
 // The outcomes are in the order of the tubes.
 pub data Survey { outcomes: List<Outcome>, tally: Tally }
 
+pub fn Survey.measured_count(self) -> Size {
+  @outcomes.count(outcome => outcome.finding is :measured(_))
+}
+
 type Scanner {
   tubes: List<Tube>,
   settings: Settings,

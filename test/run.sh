@@ -3,4 +3,4 @@
 set -e
 
 printf 'hole,length_m,bore_mm\nbow,3,0.8\n' > tubes.csv
-"$PROGRAM" tubes.csv | grep -q '^bow '
+"$PROGRAM" tubes.csv --run-length 30 | grep -q '^bow '

@@ -1,0 +1,87 @@
+// Lays out a finished survey for a person to read.
+import unicode
+import ./ledger { Outcome }
+import ./scan { Survey, Tally }
+import ./settling
+import ./tubes { Tube }
+
+pub fn text(tubes: [Tube], survey: Survey) -> Text {
+  require survey.outcomes.size == tubes.size
+
+  header: List<Text> = ["hole", "pressure Pa", "lag s", "dwell s", "run", "note"]
+  table = unicode.format_table([header] + rows(tubes, survey.outcomes), [
+    :left,
+    :right,
+    :right,
+    :right,
+    :right,
+  ])
+
+  "{table}\n{summary(survey)}{drift(survey.tally)}{slips(survey.tally)}"
+    + blockages(tubes, survey.outcomes)
+}
+
+fn rows(tubes: [Tube], outcomes: [Outcome]) -> List<List<Text>> {
+  require outcomes.size == tubes.size
+  claim result.size == tubes.size
+  claim every hole in 0..tubes.size {
+    result[hole].size > 0 and result[hole][0] == tubes[hole].hole
+  }
+
+  List.filled_by(tubes.size, hole => row(tubes[hole], outcomes[hole]))
+}
+
+fn row(tube: Tube, outcome: Outcome) -> List<Text> {
+  match outcome.finding {
+    :measured(found) => [
+      tube.hole,
+      pascals(found.pressure),
+      found.time_constant.to_fixed(3),
+      found.dwell.float_seconds().to_fixed(2),
+      "{found.run}",
+      if outcome.suspects_blockage { "slow" } else { "" },
+    ]
+    :missed(reason) => [tube.hole, "-", "-", "-", "-", "not measured: {reason.explanation}"]
+  }
+}
+
+fn pascals(pressure: F64) -> Text {
+  digits = pressure.to_fixed(1)
+  if digits == "-0.0" { "0.0" } else { digits }
+}
+
+fn summary(survey: Survey) -> Text {
+  holes = survey.outcomes.size.with_noun("hole", "holes")
+  "Measured {survey.measured_count()} of {holes} in {survey.tally.runs.with_noun("run", "runs")}.\n"
+}
+
+fn drift(tally: Tally) -> Text {
+  [first, .., last] = tally.zeros else return ""
+  "The zero was read {tally.zeros.size} times, and drifted {pascals(last.level - first.level)} Pa.\n"
+}
+
+fn slips(tally: Tally) -> Text {
+  if tally.misplaced_marks == 0 { return "" }
+  times = tally.misplaced_marks.with_noun("time", "times")
+  readings = tally.discarded_visits.with_noun("reading", "readings")
+  "The index mark was misplaced {times}, which threw away {readings}.\n"
+}
+
+fn blockages(tubes: [Tube], outcomes: [Outcome]) -> Text {
+  var lines = ""
+  for hole, outcome in outcomes {
+    if not outcome.suspects_blockage { continue }
+    expected = tubes[hole].time_constant
+    evidence: Text = match outcome.finding {
+      :measured(found) =>
+        "{(found.time_constant / expected).to_fixed(1)} times as slow as it should be"
+      :missed(:no_response) => "no response, so it may be sealed"
+      :missed(:too_slow) => "over {settling.hopeless_slowness} times as slow as it should be"
+      :missed(_) => "over {settling.suspect_slowness} times as slow as it should be"
+    }
+
+    lines.add("  {tubes[hole].hole}: {evidence}\n")
+  }
+
+  if lines.is_empty() { "No blockages are suspected.\n" } else { "Suspected blockages:\n{lines}" }
+}

@@ -1,0 +1,45 @@
+import ./ledger { Measurement }
+import ./sensor { Zero }
+
+fn measured(pressure: F64, time_constant: F64, suspects_blockage: Bool = false) -> Outcome {
+  finding = Measurement { pressure, time_constant, dwell: 340ms, run: 2 }
+  Outcome { finding: :measured(finding), suspects_blockage }
+}
+
+test "the report has every hole, and then what the designer should know" {
+  tubes = ["bow", "keel", "bilge", "skeg", "stern", "rudder"].map(hole => Tube {
+    hole,
+    time_constant: 0.1,
+  })
+
+  outcomes: List<Outcome> = [
+    measured(1987.64, 0.1),
+    measured(-0.04, 0.42, true),
+    Outcome { finding: :missed(:no_response), suspects_blockage: true },
+    Outcome { finding: :missed(:too_slow), suspects_blockage: true },
+    Outcome { finding: :missed(:run_too_short), suspects_blockage: true },
+    Outcome { finding: :missed(:out_of_runs) },
+  ]
+
+  zeros: List<Zero> = [Zero { time: 0s, level: 1.0 }, Zero { time: 9s, level: 3.5 }]
+  tally = Tally { runs: 2, zeros, misplaced_marks: 1, discarded_visits: 4 }
+  expect text(tubes, Survey { outcomes, tally }) == """
+    hole    pressure Pa  lag s  dwell s  run  note
+    bow          1987.6  0.100     0.34    2
+    keel            0.0  0.420     0.34    2  slow
+    bilge             -      -        -    -  not measured: the tube didn't respond
+    skeg              -      -        -    -  not measured: the tube is far too slow
+    stern             -      -        -    -  not measured: didn't settle in a whole run
+    rudder            -      -        -    -  not measured: no runs were left
+
+    Measured 2 of 6 holes in 2 runs.
+    The zero was read 2 times, and drifted 2.5 Pa.
+    The index mark was misplaced 1 time, which threw away 4 readings.
+    Suspected blockages:
+      keel: 4.2 times as slow as it should be
+      bilge: no response, so it may be sealed
+      skeg: over 10 times as slow as it should be
+      stern: over 2 times as slow as it should be
+
+    """
+}
