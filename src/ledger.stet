@@ -17,7 +17,10 @@ pub type Finding = measured(Measurement) | missed(Reason)
 
 pub data Outcome { finding: Finding, suspects_blockage: Bool = false }
 
-pub type Entry = waiting | done(Outcome)
+pub type Entry =
+  | waiting
+  | still_at(F64)  // One visit found no change from this pressure, so it needs a second.
+  | done(Outcome)
 
 pub type Ledger { pub readonly entries: List<Entry> }
 

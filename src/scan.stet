@@ -2,6 +2,7 @@
 // at some holes, and comes round to the mark and the zero port again. What it saw goes in the
 // ledger only then, so a misplaced mark leaves those holes waiting for another lap.
 import ./ledger { Entry, Ledger, Measurement, Outcome, Reason }
+import ./plan
 import ./rig { Rig }
 import ./sensor { Visit, Zero }
 import ./settling { Tolerance }
@@ -40,7 +41,7 @@ type Scanner {
   unconfirmed_visits: Size = 0,
 }
 
-data Stop { hole: Size, visit: Visit, had_whole_run: Bool }
+data Stop { hole: Size, visit: Visit, had_whole_run: Bool, is_second_look: Bool }
 
 pub fn survey(tubes: [Tube], settings: Settings) -> Survey {
   var scanner = Scanner { tubes, settings, ledger: Ledger.new(tubes.size) }
@@ -97,24 +98,35 @@ fn Scanner.read_zero(edit self) -> Zero {
 }
 
 fn Scanner.visit_holes(edit self, edit turn: Turn, opening: Zero) -> List<Stop> {
-  var stops = List<Stop>()
-  for hole in 0..@tubes.size {
-    if @ledger.entries[hole] is :done(_) { continue }
-    turn.advance_to(rig.first_hole_port + hole)
+  var hole = plan.first_hole(@ledger.entries) else panic("a lap has a hole to visit")
+  if not plan.can_learn(@ledger.entries[hole], 0.0) {
+    turn.advance_to(rig.reference_port)
+    sensor.vent()
+  }
 
-    // The valve is in place before a run starts, so that its first hole has all the time there is.
-    had_whole_run = not @is_launched
-    if had_whole_run { @launch() }
-    visit = sensor.watch(@tubes[hole].time_constant, @settings.tolerance)
-    stops.push(Stop { hole, visit, had_whole_run })
-    @unconfirmed_visits += 1
+  var stops = List<Stop>()
+  loop {
+    turn.advance_to(rig.first_hole_port + hole)
+    stop = @stop_at(hole)
+    stops.push(stop)
 
     // A sensor that's over its range has to be vented, or it would clip at the next hole too.
-    if visit.ending is :interrupted | :decided(:over_range) { break }
+    if stop.visit.ending is :interrupted | :decided(:over_range) { break }
     if Rig.now() - opening.time >= zero_interval { break }
+    pressure = stop.visit.last_level - opening.level
+    hole = plan.next_hole(@ledger.entries, hole, pressure) else break
   }
 
   stops
+}
+
+fn Scanner.stop_at(edit self, hole: Size) -> Stop {
+  // The valve is in place before a run starts, so that its first hole has all the time there is.
+  had_whole_run = not @is_launched
+  if had_whole_run { @launch() }
+  @unconfirmed_visits += 1
+  visit = sensor.watch(@tubes[hole].time_constant, @settings.tolerance)
+  Stop { hole, visit, had_whole_run, is_second_look: @ledger.entries[hole] is :still_at(_) }
 }
 
 fn Scanner.launch(edit self) {
@@ -138,7 +150,8 @@ fn Stop.entry(self, opening: Zero, closing: Zero, run: Size) -> Entry? {
 
       :done(Outcome { finding: :measured(measurement), suspects_blockage: @visit.looks_slow })
     }
-    :decided(:still(_)) => missed(:no_response, true)
+    :decided(:still(_)) if @is_second_look => missed(:no_response, true)
+    :decided(:still(level)) => :still_at(level - opening.level)
     :decided(:too_slow) => missed(:too_slow, true)
     :decided(:over_range) => missed(:over_range, @visit.looks_slow)
     :out_of_time => missed(:dwell_too_long, @visit.looks_slow)

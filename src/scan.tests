@@ -112,3 +112,17 @@ test "a hole beyond the sensor's range doesn't spoil the next" {
   truths = [100_000.0, 300.0]
   expect simulate_survey(clear_tubes(truths)).marks(truths) == "over_range ok"
 }
+
+test "holes at the same pressure as the last one, or at zero, aren't taken for blocked" {
+  truths = [0.0, 0.0, 500.0, 500.0, 503.0, -150.0, -150.0, 250.0, 250.0, 0.0, 3.0]
+  found = simulate_survey(clear_tubes(truths), each(short_tow, long_tow), Faults { drift: 500.0 })
+  expect found.is_all_ok(truths)
+}
+
+test "a sealed tube is found even if its hole is at the pressure in the sensor" {
+  pressure = each(0.0, 500.0, -900.0)
+  truths = [pressure, pressure, pressure]
+  var list = clear_tubes(truths)
+  list.truths[1].blocked_percent = 100.0
+  expect simulate_survey(list).marks(truths) == "ok no_response? ok"
+}

@@ -12,8 +12,14 @@ pub data Zero { time: Duration, level: F64 }
 
 pub type Ending = decided(Verdict) | interrupted | out_of_time
 
-// One stay at a hole.
-pub data Visit { ending: Ending, start: Duration, dwell: Duration, looks_slow: Bool }
+// One stay at a hole. The sensor keeps `last_level` until the next.
+pub data Visit {
+  ending: Ending,
+  start: Duration,
+  dwell: Duration,
+  last_level: F64,
+  looks_slow: Bool,
+}
 
 pub fn wait_while_accelerating() {
   while Rig.motion() is :accelerating { Rig.wait(rig.sample_time) }
@@ -25,7 +31,13 @@ pub fn watch(time_constant: F64, tolerance: Tolerance) -> Visit {
   start = Rig.now()
   Rig.open()
   ending = follow(edit curve)
-  Visit { ending, start, dwell: Rig.now() - start, looks_slow: curve.looks_slow }
+  Visit {
+    ending,
+    start,
+    dwell: Rig.now() - start,
+    last_level: curve.latest_level,
+    looks_slow: curve.looks_slow,
+  }
 }
 
 fn follow(edit curve: Curve) -> Ending {
@@ -38,12 +50,17 @@ fn follow(edit curve: Curve) -> Ending {
   :out_of_time
 }
 
+// Fills the sensor from the zero or the reference port, which the valve has to be at.
+pub fn vent() {
+  Rig.open()
+  Rig.wait(rig.vent_time)
+}
+
 // Reads the zero port, which the valve has to be at. That works at rest as well as at speed.
 pub fn read_zero(tolerance: Tolerance) -> Zero {
   samples = (zero_errors_per_tolerance * rig.sensor_noise / tolerance).powi(2).ceil().to_int()
     else panic("a tolerance isn't 0")
-  Rig.open()
-  Rig.wait(rig.vent_time)
+  vent()
   loop {
     wait_while_accelerating()
     if average(samples) is some(zero) { return zero }

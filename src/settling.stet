@@ -48,6 +48,7 @@ pub type Curve {
   bin_width: Size = 1,  // in samples
   partial_sum: Int = 0,
   partial_count: Size = 0,
+  pub readonly latest_level: F64 = 0.0,
   // Whether the latest fit shows a tube that's clearly slower than it should be.
   pub readonly looks_slow: Bool = false,
 }
@@ -62,7 +63,8 @@ pub fn Curve.add(edit self, counts: i16) -> Verdict? {
   claim never allocates
 
   if counts == i16.min_value() or counts == i16.max_value() { return :over_range }
-  first_level = @first_level else F64(counts) * rig.pascals_per_count
+  @latest_level = F64(counts) * rig.pascals_per_count
+  first_level = @first_level else @latest_level
   @first_level = first_level
   @partial_sum += counts
   @partial_count += 1
@@ -90,9 +92,9 @@ fn Curve.close_bin(edit self) {
 fn Curve.judge(edit self, first_level: F64) -> Verdict? {
   seconds = @bin_seconds() * F64(@bin_count)
   may_give_up = seconds >= patience * @expected_time_constant
-  latest = @bins[@bin_count - 1]
-  if (latest - first_level).abs() < min_change {
-    return if may_give_up { :still(latest) } else { none }
+  last_bin = @bins[@bin_count - 1]
+  if (last_bin - first_level).abs() < min_change {
+    return if may_give_up { :still(last_bin) } else { none }
   }
 
   found = fit.exponential(@bins[..@bin_count], rig.sensor_noise / F64(@bin_width).sqrt())
