@@ -1,5 +1,10 @@
 // Chooses where a lap stops next.
 import ./ledger { Entry }
+import ./rig
+import ./tubes { Tube }
+
+// How many time constants a visit tends to take. A wrong guess costs only time.
+const usual_dwell = 3.0
 
 // A hole whose reading stayed still gets a second look from at least this far away, in Pa. An open
 // tube then has to move the sensor, whatever its hole's pressure is.
@@ -18,11 +23,25 @@ pub fn can_learn(entry: Entry, pressure: F64) -> Bool {
 // zero port or the reference port. So no hole waits for ever.
 pub fn first_hole(entries: [Entry]) -> Size? { entries.find_where(entry => entry is not :done(_)) }
 
-// The valve turns only one way, so this looks at the holes after `current`.
-pub fn next_hole(entries: [Entry], current: Size, pressure: F64) -> Size? {
+// Returns the nearest hole after `current` that should settle before the carriage brakes. If none
+// should, it returns the nearest of all, since the rest of the run has no better use.
+pub fn next_hole(
+  entries: [Entry],
+  tubes: [Tube],
+  current: Size,
+  pressure: F64,
+  time_left: Duration,
+) -> Size? {
+  require entries.size == tubes.size
+
+  var nearest: Size? = none
   for hole in current + 1..entries.size {
-    if can_learn(entries[hole], pressure) { return hole }
+    if not can_learn(entries[hole], pressure) { continue }
+    if nearest is none { nearest = hole }
+    seconds_there = (time_left - rig.step_time * (hole - current)).float_seconds()
+    if seconds_there <= 0.0 { break }
+    if seconds_there >= usual_dwell * tubes[hole].time_constant { return hole }
   }
 
-  none
+  nearest
 }

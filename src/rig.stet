@@ -36,6 +36,9 @@ pub port Rig {
 
   motion() readonly -> Motion
 
+  // How long it is until the carriage brakes, if it's at speed, and otherwise 0.
+  time_left() readonly -> Duration
+
   // Starts a run. The carriage has to be at rest at the head of the tank, where it is at first.
   launch()
 

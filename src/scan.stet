@@ -114,7 +114,7 @@ fn Scanner.visit_holes(edit self, edit turn: Turn, opening: Zero) -> List<Stop> 
     if stop.visit.ending is :interrupted | :decided(:over_range) { break }
     if Rig.now() - opening.time >= zero_interval { break }
     pressure = stop.visit.last_level - opening.level
-    hole = plan.next_hole(@ledger.entries, hole, pressure) else break
+    hole = plan.next_hole(@ledger.entries, @tubes, hole, pressure, Rig.time_left()) else break
   }
 
   stops

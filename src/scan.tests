@@ -95,7 +95,7 @@ test "a tube that needs more than a run gets one whole run, and holds up no othe
   var list = clear_tubes(truths)
   list.tubes[1].time_constant = 5.0
   found = simulate_survey(list, short_tow)
-  expect found.marks(truths) == "ok run_too_short ok" and found.tally.runs <= 3
+  expect found.marks(truths) == "ok run_too_short ok" and found.tally.runs == 2
 }
 
 test "blockages are suspected, and measured where they can be" {
@@ -125,4 +125,14 @@ test "a sealed tube is found even if its hole is at the pressure in the sensor" 
   var list = clear_tubes(truths)
   list.truths[1].blocked_percent = 100.0
   expect simulate_survey(list).marks(truths) == "ok no_response? ok"
+}
+
+test "quick tubes fill the end of a run that a slow one wouldn't fit in" {
+  truths = staircase(4)
+  var list = clear_tubes(truths, 0.05)
+  for hole in [0, 1] { list.tubes[hole].time_constant = 0.3 }
+  found = simulate_survey(list, short_tow)
+  expect found.is_all_ok(truths)
+  runs = found.outcomes.map(outcome => if outcome.finding is :measured(at) { at.run } else { 0 })
+  expect runs == [1, 2, 1, 1]
 }

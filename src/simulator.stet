@@ -138,6 +138,11 @@ pub Tank is Rig {
 
   fn motion(self) -> Motion { @travel().motion }
 
+  fn time_left(self) -> Duration {
+    start = @launched_at else return 0s
+    if @travel().motion is :steady { start + @ramp_time + @steady_time - @clock } else { 0s }
+  }
+
   fn launch(edit self) {
     if @launched_at is not none { panic("the carriage was launched from the far end") }
     @launched_at = @clock

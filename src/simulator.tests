@@ -28,6 +28,7 @@ test "a run speeds up, holds its speed, brakes and stops" with Rig = tank_with([
     (Motion.accelerating, 4s),
   ] {
     expect Rig.motion() == motion
+    expect Rig.time_left() == if motion == :steady { 11s } else { 0s }
     Rig.wait(time - 1us)
     expect Rig.motion() == motion
     Rig.wait(1us)
