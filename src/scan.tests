@@ -136,3 +136,69 @@ test "quick tubes fill the end of a run that a slow one wouldn't fit in" {
   runs = found.outcomes.map(outcome => if outcome.finding is :measured(at) { at.run } else { 0 })
   expect runs == [1, 2, 1, 1]
 }
+
+// A carriage that also jolts now and then in mid-run, and a sensor that shows `junk` whenever the
+// carriage accelerates.
+type Jolting { junk: i16 }
+
+fn is_jolting() -> Bool { Rig.motion() is :steady and Rig.now() % 1300ms < 30ms }
+
+Jolting is Rig {
+  forward now, wait, step, open, time_left, launch, return_carriage
+
+  fn motion(self) -> rig.Motion {
+    if is_jolting() { :accelerating } else { Rig.motion() }
+  }
+
+  fn sample(self) -> rig.Sample {
+    is_jolted = is_jolting()
+    sample = Rig.sample()
+    if not is_jolted and sample.motion is not :accelerating { return sample }
+    rig.Sample { counts: @junk, motion: :accelerating }
+  }
+}
+
+test "what the sensor shows while accelerating makes no difference" (junk: i16) {
+  truths = staircase(8)
+  list = clear_tubes(truths, 0.05)
+  surveys = [junk, 0].map(shown => {
+    with Rig = Tank.new(list, short_tow, Faults {}, 1) {
+      with Rig = (Jolting { junk: shown }) { survey(list.tubes, usual) }
+    }
+  })
+
+  expect surveys[0] == surveys[1] and surveys[0].is_all_ok(truths)
+}
+
+table Condition | percent: F64 | mark: Str {
+  clear         | 0.0          | "ok"
+  pinched       | 58.0         | "ok?"
+  sealed        | 100.0        | "no_response?"
+}
+
+// A few levels and small offsets, so that neighbors are often at nearly the same pressure.
+type Level = Int where -2 <= it <= 2
+type Offset = Int where -20 <= it <= 20
+type Holes = List<(Level, Offset, Condition)> where 1 <= it.size <= 8
+type Slips = List<u8> where it.size <= 4
+
+test "any hull is surveyed truly, through slips and drift" (
+  holes: Holes,
+  slips: Slips,
+  doubles: Bool,
+  drift: i8,
+  seed: u32,
+) {
+  truths = holes.map(((level, offset, _)) => F64(500 * level + offset))
+  var list = clear_tubes(truths, 0.05)
+  for index, (_, _, condition) in holes { list.truths[index].blocked_percent = condition.percent }
+  steps = slips.map(step => Int(step) % 40 + 1)
+  faults = Faults {
+    drift: F64(drift),
+    missed_steps: if doubles { [] } else { steps },
+    doubled_steps: if doubles { steps } else { [] },
+  }
+
+  found = simulate_survey(list, Tow { length: 16.0 }, faults, seed: seed)
+  expect found.marks(truths) == holes.map(((_, _, condition)) => condition.mark).join(" ")
+}
