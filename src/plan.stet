@@ -8,7 +8,7 @@ const usual_dwell = 3.0
 
 // A hole whose reading stayed still gets a second look from at least this far away, in Pa. An open
 // tube then has to move the sensor, whatever its hole's pressure is.
-const min_contrast = 200.0
+const min_contrast = 240.0
 
 // Whether a visit is worth making while the sensor has this pressure in it.
 pub fn can_learn(entry: Entry, pressure: F64) -> Bool {

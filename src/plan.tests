@@ -18,7 +18,7 @@ test "a lap skips holes that are done, and still ones that it would find still a
   tubes = tubes_with([0.1; 5])
   expect first_hole(entries) == 1
   expect next_hole(entries, tubes, 1, 0.0, 9s) == 3
-  expect next_hole(entries, tubes, 1, -250.0, 9s) == 4
+  expect next_hole(entries, tubes, 1, -200.0, 9s) == 4
   expect next_hole(entries, tubes, 4, 0.0, 9s) is none
 }
 

@@ -15,10 +15,11 @@ const min_bins = max_bins / 2
 const level_errors_per_tolerance = 6.0
 const ratio_errors = 5.0
 
-// A smaller change than this, in Pa, says nothing about the tube.
-const min_change = 8.0 * rig.sensor_noise
+// A change has to stand well clear of the noise and the drift, or it says nothing about the tube.
+fn min_change(seconds: F64) -> F64 { 8.0 * rig.sensor_noise + 4.0 * rig.max_drift_rate * seconds }
 
-// However good a fit looks, it has to have seen this many of its own time constants.
+// The start of a slow curve, plus noise, can look like the whole of a quick one. So however good a
+// fit looks, it has to have seen this many time constants, at the longest that the tube's could be.
 const min_time_constants = 1.5
 
 // These are multiples of the time constant that the tube should have.
@@ -42,7 +43,6 @@ pub data Settled {
 pub type Curve {
   expected_time_constant: F64,
   tolerance: Tolerance,
-  first_level: F64? = none,
   bins: [F64; max_bins] = [0.0; max_bins],
   bin_count: Size = 0,
   bin_width: Size = 1,  // in samples
@@ -64,15 +64,13 @@ pub fn Curve.add(edit self, counts: i16) -> Verdict? {
 
   if counts == i16.min_value() or counts == i16.max_value() { return :over_range }
   @latest_level = F64(counts) * rig.pascals_per_count
-  first_level = @first_level else @latest_level
-  @first_level = first_level
   @partial_sum += counts
   @partial_count += 1
   if @partial_count < @bin_width { return none }
 
   @close_bin()
   if @bin_count < min_bins { return none }
-  @judge(first_level)
+  @judge()
 }
 
 fn Curve.close_bin(edit self) {
@@ -89,24 +87,31 @@ fn Curve.close_bin(edit self) {
   @bin_width *= 2
 }
 
-fn Curve.judge(edit self, first_level: F64) -> Verdict? {
+fn Curve.judge(edit self) -> Verdict? {
   seconds = @bin_seconds() * F64(@bin_count)
   may_give_up = seconds >= patience * @expected_time_constant
   last_bin = @bins[@bin_count - 1]
-  if (last_bin - first_level).abs() < min_change {
+
+  // This is the change that the fit would see. A step within the first bin is mostly averaged away.
+  if (last_bin - @bins[0]).abs() < min_change(seconds) {
     return if may_give_up { :still(last_bin) } else { none }
   }
 
   found = fit.exponential(@bins[..@bin_count], rig.sensor_noise / F64(@bin_width).sqrt())
   @looks_slow = @is_surely_slower(found, suspect_slowness)
-  time_constant = -@bin_seconds() / found.ratio.ln()
-  if seconds >= min_time_constants * time_constant
-      and found.level_error * level_errors_per_tolerance <= @tolerance {
+  if @has_seen_the_bend(found) and found.level_error * level_errors_per_tolerance <= @tolerance {
     drift_delay = @time_of_bin(found.level_index)
+    time_constant = -@bin_seconds() / found.ratio.ln()
     return :settled(Settled { level: found.level, drift_delay, time_constant })
   }
 
   if may_give_up and @is_surely_slower(found, hopeless_slowness) { :too_slow } else { none }
+}
+
+fn Curve.has_seen_the_bend(self, found: Fit) -> Bool {
+  bins_per_time_constant = F64(@bin_count) / min_time_constants
+  bins_per_time_constant * @bin_seconds() >= @expected_time_constant
+    and found.ratio + ratio_errors * found.ratio_error <= (-1.0 / bins_per_time_constant).exp()
 }
 
 fn Curve.is_surely_slower(self, found: Fit, times: Int) -> Bool {

@@ -1,15 +1,22 @@
 import random
 
-// A tube that should have a time constant of 0.1 s.
-data Trial { from: F64 = 0.0, to: F64, time_constant: F64 = 0.1, tolerance: Tolerance = 2.0 }
+data Trial {
+  from: F64 = 0.0,
+  to: F64,
+  time_constant: F64 = 0.1,
+  expected_time_constant: F64 = 0.1,
+  drift_rate: F64 = 0.0,
+  tolerance: Tolerance = 2.0,
+}
 
 data Ending { verdict: Verdict, seconds: F64, looks_slow: Bool }
 
 fn Trial.run(self, seed: Int = 1) -> Ending {
-  var curve = Curve.new(0.1, @tolerance), rng = random.new(seed)
+  var curve = Curve.new(@expected_time_constant, @tolerance), rng = random.new(seed)
   for index in 0..30_000 {
     seconds = F64(index) * 0.002
-    pascals = @to + (@from - @to) * (-seconds / @time_constant).exp() + rng.normal()
+    pascals =
+      @to + (@from - @to) * (-seconds / @time_constant).exp() + rng.normal() + @drift_rate * seconds
     counts = i16((pascals * 4.0).round().to_int_clamped(-32768, 32767))
     if curve.add(counts) is some(verdict) {
       return Ending { verdict, seconds, looks_slow: curve.looks_slow }
@@ -36,9 +43,17 @@ test "a clear tube settles within the tolerance, and isn't suspected" (seed: u32
   from = 4000.0 * rng.float() - 2000.0
   to = from + each(-1.0, 1.0) * 20.0 * F64(250).pow(rng.float())
   tolerance: Tolerance = each(0.5, 2.0, 100.0)
-  ending = (Trial { from, to, tolerance, time_constant: 0.125 * rng.float() + 0.00001 }).run(seed)
-  expect ending.settled().level.is_near(to, tolerance)
+  time_constant = 0.125 * rng.float() + 0.00001
+  ending = (Trial { from, to, tolerance, time_constant }).run(seed)
   expect not ending.looks_slow
+
+  // A small step that's over within the first bin is left for a second look.
+  if ending.verdict is :still(level) {
+    expect (to - from).abs() < 100.0 and time_constant < 0.02 and level.is_near(to, 3.0)
+    return
+  }
+
+  expect ending.settled().level.is_near(to, tolerance)
 }
 
 test "a pinched tube is measured, but looks slow" {
@@ -59,4 +74,26 @@ test "a reading that doesn't move is never taken as settled" {
 
 test "a clipped sample ends the curve" {
   expect (Trial { to: each(-50_000.0, 50_000.0) }).run().verdict == :over_range
+}
+
+test "noise at the start of a slow curve isn't taken for a quick one" {
+  trial = Trial { to: 200.0, time_constant: 1.0, expected_time_constant: 1.0, tolerance: 10.0 }
+  for seed in 0..300 { expect trial.run(seed).settled().level.is_near(200.0, 10.0) }
+}
+
+test "a small step in a very quick tube isn't taken for a blockage" {
+  trial = Trial {
+    to: 10.0,
+    time_constant: 0.0002,
+    expected_time_constant: 0.0002,
+    drift_rate: 0.4,
+    tolerance: 0.5,
+  }
+
+  for seed in 0..300 { expect trial.run(seed).verdict is :still(_) | :settled(_) }
+}
+
+test "drift alone isn't taken for a response" {
+  trial = Trial { to: 0.0, expected_time_constant: 20.0, drift_rate: 0.5 }
+  expect trial.run().verdict is :still(_)
 }
