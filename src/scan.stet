@@ -5,7 +5,7 @@ import ./ledger { Entry, Ledger, Measurement, Outcome, Reason }
 import ./plan
 import ./rig { Rig }
 import ./sensor { Visit, Zero }
-import ./settling { Tolerance }
+import ./settling { Curve, Tolerance }
 import ./tubes { Tube }
 import ./valve { MisplacedMark, Turn }
 
@@ -40,10 +40,20 @@ type Scanner {
   fresh_zero: Zero? = none,  // one that has just closed a lap, and can open the next
   unconfirmed_visits: Size = 0,
 }
+  claim @ledger.entries.size == @tubes.size
 
 data Stop { hole: Size, visit: Visit, had_whole_run: Bool, is_second_look: Bool }
 
 pub fn survey(tubes: [Tube], settings: Settings) -> Survey {
+  claim result.outcomes.size == tubes.size
+
+  // A curve is given only what the sensor has just shown at speed. The only other reader is the
+  // zero's average, which has a claim of its own.
+  claim never uses Rig.sample except [sensor.follow, sensor.average]
+  claim before Curve.add(_, counts) {
+    last Rig.sample returned sample and sample.motion is :steady and sample.counts == counts
+  }
+
   var scanner = Scanner { tubes, settings, ledger: Ledger.new(tubes.size) }
   stopped_by = scanner.take_laps()
   Survey { outcomes: scanner.ledger.outcomes(stopped_by), tally: scanner.tally }

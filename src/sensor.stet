@@ -41,6 +41,9 @@ pub fn watch(time_constant: F64, tolerance: Tolerance) -> Visit {
 }
 
 fn follow(edit curve: Curve) -> Ending {
+  // One sample that isn't at speed voids the whole visit, and nothing else interrupts it.
+  claim (result is :interrupted) == any Rig.sample returned sample { sample.motion is not :steady }
+
   for _ in 0..max_dwell / rig.sample_time {
     sample = Rig.sample()
     if sample.motion is not :steady { return :interrupted }
@@ -69,6 +72,8 @@ pub fn read_zero(tolerance: Tolerance) -> Zero {
 
 // Returns none if the carriage accelerates before it's done.
 fn average(samples: Int) -> Zero? {
+  claim (result is none) == any Rig.sample returned sample { sample.motion is :accelerating }
+
   start = Rig.now()
   var total = 0
   for _ in 0..samples {
