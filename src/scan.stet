@@ -46,6 +46,7 @@ data Stop { hole: Size, visit: Visit, had_whole_run: Bool, is_second_look: Bool 
 
 pub fn survey(tubes: [Tube], settings: Settings) -> Survey {
   claim result.outcomes.size == tubes.size
+  claim never uses Ledger.record except [Scanner.take_lap]
 
   // A curve is given only what the sensor has just shown at speed. The only other reader is the
   // zero's average, which has a claim of its own.
@@ -88,6 +89,19 @@ fn Scanner.take_laps(edit self) -> Reason? {
 }
 
 fn Scanner.take_lap(edit self) {
+  // Nothing is kept unless the mark showed after exactly one turn's steps, and not before.
+  claim before Ledger.record(_, _, _) {
+    Rig.step.calls.size == (old self).ports()
+      and valve.marks_seen() == 1
+      and last Rig.step returned true
+  }
+
+  // A misplaced mark leaves every hole as it was at the last good one.
+  claim if fails { identical(@ledger, old @ledger) }
+
+  // Each hole is read after the number of steps that leads to its port.
+  claim before Scanner.stop_at(_, hole) { Rig.step.calls.size == rig.first_hole_port + hole }
+
   @unconfirmed_visits = 0
   opening = @fresh_zero.take() else @read_zero()
   var turn = Turn.new(@ports())
@@ -108,6 +122,10 @@ fn Scanner.read_zero(edit self) -> Zero {
 }
 
 fn Scanner.visit_holes(edit self, edit turn: Turn, opening: Zero) -> List<Stop> {
+  claim turn.ports == old turn.ports
+  claim if succeeds { Rig.step.calls.size == turn.steps - old turn.steps }
+  claim if succeeds and turn.steps < turn.ports { valve.marks_seen() == 0 }
+
   var hole = plan.first_hole(@ledger.entries) else panic("a lap has a hole to visit")
   if not plan.can_learn(@ledger.entries[hole], 0.0) {
     turn.advance_to(rig.reference_port)
@@ -116,6 +134,8 @@ fn Scanner.visit_holes(edit self, edit turn: Turn, opening: Zero) -> List<Stop> 
 
   var stops = List<Stop>()
   loop {
+    invariant turn.steps == turn.ports or valve.marks_seen() == 0
+
     turn.advance_to(rig.first_hole_port + hole)
     stop = @stop_at(hole)
     stops.push(stop)
@@ -148,6 +168,11 @@ fn Scanner.launch(edit self) {
 
 // Returns none if the hole has to be carried over.
 fn Stop.entry(self, opening: Zero, closing: Zero, run: Size) -> Entry? {
+  claim (result is none) == (@visit.ending is :interrupted and not @had_whole_run)
+  claim if result is some(:done(outcome)) and outcome.finding is :measured(_) {
+    @visit.ending is :decided(:settled(_))
+  }
+
   match @visit.ending {
     :decided(:settled(found)) => {
       drift = sensor.drift_at(@visit.start + found.drift_delay, opening, closing)

@@ -10,10 +10,24 @@ pub type Turn { pub readonly ports: Size, pub readonly steps: Size = 0 }
 // The valve has to be at the mark.
 pub fn Turn.new(ports: Size) -> Turn { Turn { ports } }
 
+// How many of the steps so far showed the mark.
+pub spec fn marks_seen() -> Int { Rig.step.calls.count(call => call.result == true) }
+
 pub fn Turn.advance_to(edit self, port: Size) {
   require @steps < port <= @ports
+  claim @ports == old @ports
+  claim if succeeds { @steps == port and Rig.step.calls.size == port - old @steps }
+  claim if succeeds and port < @ports { marks_seen() == 0 }
+  claim if succeeds and port == @ports { marks_seen() == 1 and last Rig.step returned true }
+
+  // It fails only at a step whose mark is wrong.
+  claim if fails {
+    last Rig.step returned shows and shows != (old @steps + Rig.step.calls.size == @ports)
+  }
 
   while @steps < port {
+    invariant marks_seen() == if @steps == @ports { 1 } else { 0 }
+
     @steps += 1
     if Rig.step() != (@steps == @ports) { fail MisplacedMark {} }
   }
