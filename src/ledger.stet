@@ -7,6 +7,7 @@ pub table Reason | explanation: Str {
   over_range     | "beyond the sensor's range"
   run_too_short  | "didn't settle in a whole run"
   dwell_too_long | "didn't settle in a minute"
+  drift_unknown  | "the zero couldn't be read near enough in time"
   out_of_runs    | "no runs were left"
   valve_fault    | "the valve failed"
 }

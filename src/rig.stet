@@ -11,8 +11,9 @@ pub const sample_time = 2ms
 pub const vent_time = 100ms  // for the sensor to reach the zero or reference port's pressure
 pub const reference_pressure = 500.0  // Pa
 pub const pascals_per_count = 0.25
-pub const sensor_noise = 1.0    // Pa, the standard deviation of one sample
-pub const max_drift_rate = 0.5  // Pa/s
+pub const sensor_noise = 1.0             // Pa, the standard deviation of one sample
+pub const max_drift_rate = 0.5           // Pa/s
+pub const max_drift_curvature = 0.00035  // Pa/s^2
 
 // Braking counts as accelerating.
 pub type Motion = at_rest | accelerating | steady

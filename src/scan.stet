@@ -111,7 +111,8 @@ fn Scanner.take_lap(edit self) {
   closing = @read_zero()
   @fresh_zero = closing
   for stop in stops {
-    if stop.entry(opening, closing, @tally.runs) is some(entry) { @ledger.record(stop.hole, entry) }
+    entry = stop.entry(opening, closing, @tally.runs, @settings.tolerance) else continue
+    @ledger.record(stop.hole, entry)
   }
 }
 
@@ -167,15 +168,17 @@ fn Scanner.launch(edit self) {
 }
 
 // Returns none if the hole has to be carried over.
-fn Stop.entry(self, opening: Zero, closing: Zero, run: Size) -> Entry? {
-  claim (result is none) == (@visit.ending is :interrupted and not @had_whole_run)
+fn Stop.entry(self, opening: Zero, closing: Zero, run: Size, tolerance: Tolerance) -> Entry? {
+  claim if @visit.ending is :interrupted and not @had_whole_run { result is none }
+  claim if @had_whole_run { result is not none }
   claim if result is some(:done(outcome)) and outcome.finding is :measured(_) {
     @visit.ending is :decided(:settled(_))
   }
 
   match @visit.ending {
     :decided(:settled(found)) => {
-      drift = sensor.drift_at(@visit.start + found.drift_delay, opening, closing)
+      drift = sensor.drift_at(@visit.start + found.drift_delay, opening, closing, tolerance)
+        else return @failed_for(:drift_unknown)
       measurement = Measurement {
         pressure: found.level - drift,
         time_constant: found.time_constant,
@@ -190,9 +193,13 @@ fn Stop.entry(self, opening: Zero, closing: Zero, run: Size) -> Entry? {
     :decided(:too_slow) => missed(:too_slow, true)
     :decided(:over_range) => missed(:over_range, @visit.looks_slow)
     :out_of_time => missed(:dwell_too_long, @visit.looks_slow)
-    :interrupted if @had_whole_run => missed(:run_too_short, @visit.looks_slow)
-    :interrupted => none
+    :interrupted => @failed_for(:run_too_short)
   }
+}
+
+// A hole that ran into the end of a run is given up only if no other run could go better.
+fn Stop.failed_for(self, reason: Reason) -> Entry? {
+  if @had_whole_run { missed(reason, @visit.looks_slow) } else { none }
 }
 
 fn missed(reason: Reason, suspects_blockage: Bool) -> Entry {

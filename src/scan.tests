@@ -202,3 +202,13 @@ test "any hull is surveyed truly, through slips and drift" (
   found = simulate_survey(list, Tow { length: 16.0 }, faults, seed: seed)
   expect found.marks(truths) == holes.map(((_, _, condition)) => condition.mark).join(" ")
 }
+
+test "a pressure isn't printed if its zeros are too far apart to follow the drift" {
+  // Speeding up and braking take 400 s each, and the zero can't be read meanwhile. The shorter run
+  // has time at speed for a hole, but not for the zero after it.
+  truths = staircase(2)
+  (length, marks) = each((1602.4, "drift_unknown drift_unknown"), (1700.0, "ok ok"))
+  tow = Tow { length, speed: 4.0, acceleration: 0.01 }
+  found = simulate_survey(clear_tubes(truths, 0.2), tow, Faults { drift: 500.0 })
+  expect found.marks(truths) == marks
+}

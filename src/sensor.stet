@@ -2,7 +2,7 @@
 import ./rig { Rig }
 import ./settling { Curve, Tolerance, Verdict }
 
-// The drift is taken to be a straight line between two zeros, so they can't be much further apart.
+// The zero can't be read during a visit, and drift spoils a fit that's any longer.
 pub const max_dwell = 60s
 
 const zero_errors_per_tolerance = 10.0
@@ -88,10 +88,14 @@ fn average(samples: Int) -> Zero? {
   }
 }
 
-// The sensor's drift at a time between two zeros, or a little after them.
-pub fn drift_at(time: Duration, opening: Zero, closing: Zero) -> F64 {
+// The sensor's drift at a time between two zeros, or a little after them. Returns none if they're
+// so far off that the drift could have curved away from the line between them.
+pub fn drift_at(time: Duration, opening: Zero, closing: Zero, tolerance: Tolerance) -> F64? {
   require opening.time < closing.time
 
-  share = (time - opening.time).float_seconds() / (closing.time - opening.time).float_seconds()
+  since = (time - opening.time).float_seconds()
+  until = (closing.time - time).float_seconds()
+  if rig.max_drift_curvature * (since * until).abs() / 2.0 > tolerance / 4.0 { return none }
+  share = since / (since + until)
   opening.level + share * (closing.level - opening.level)
 }

@@ -40,5 +40,7 @@ test "a zero that braking cuts short is taken again at rest" with Rig = tank_wit
 test "the drift is a straight line through two zeros" {
   opening = Zero { time: 10s, level: 4.0 }
   closing = Zero { time: 20s, level: 6.0 }
-  expect [10s, 15s, 25s].map(time => drift_at(time, opening, closing)) == [4.0, 5.0, 7.0]
+  expect [10s, 15s, 25s].map(time => drift_at(time, opening, closing, 2.0) else -1.0)
+    == [4.0, 5.0, 7.0]
+  expect drift_at(100s, opening, Zero { time: 200s, level: 6.0 }, 2.0) is none
 }
