@@ -1,6 +1,38 @@
 #!/bin/sh
-# Tries the built program, $PROGRAM, in an empty folder.
+# Runs the built program, $PROGRAM, on a full-size hull and on a far larger one.
 set -e
 
-printf 'hole,length_m,bore_mm\nbow,3,0.8\n' > tubes.csv
-"$PROGRAM" tubes.csv --run-length 30 | grep -q '^bow '
+# Prints a list of $1 tubes. One in 16 is sealed, and the pressures are in column 4.
+tubes() {
+  awk -v count="$1" 'BEGIN {
+    print "hole,length_m,bore_mm,sim_pressure_pa,sim_blocked_percent"
+    for (i = 1; i <= count; i++)
+      printf "p%d,%.1f,0.8,%.1f,%d\n", i, 2 + i % 5, 1500 * sin(i / 3), i % 16 ? 0 : 100
+  }'
+}
+
+# Checks that the report has each hole once, in order: within 2 Pa, or else sealed and suspected.
+check_report() {
+  awk '
+    NR == FNR { if (FNR > 1) { split($0, cell, ","); truth[++count] = cell[4] }; next }
+    /^p[0-9]/ {
+      if ($1 != "p" ++seen) bad = bad "\n" $0
+      else if (seen % 16 == 0) { if ($2 != "-") bad = bad "\n" $0 }
+      else if ($2 == "-" || ($2 - truth[seen]) ^ 2 > 4) bad = bad "\n" $0
+    }
+    /^  p[0-9]/ { if ($1 != "p" 16 * ++suspects ":") bad = bad "\n" $0 }
+    END {
+      if (bad == "" && seen == count && suspects == int(count / 16)) exit 0
+      print seen " holes and " suspects " suspects, with these wrong:" bad
+      exit 1
+    }' tubes.csv report
+}
+
+for count in 48 2000; do
+  tubes "$count" > tubes.csv
+  code=0
+  "$PROGRAM" tubes.csv --run-length 30 --sim-miss-step $((count + 20)) > report || code=$?
+  [ "$code" = 1 ]
+  check_report
+  grep -q 'The index mark was misplaced 1 time' report
+done
