@@ -17,3 +17,27 @@
 5. A blocked tube never passes off the last hole's pressure as its own, and a clear tube isn't
    called blocked.
 6. A hole that the end of a run cuts short is carried into the next run.
+
+## Other rules
+- The valve has the zero port, the reference port, and one port for each hole. It turns one way, at
+  20 ms a step, and the sensor is shut off while it turns. The tubes are full of air.
+- The mark is checked at every step. The survey begins by turning the valve to it, and those steps
+  count in `--sim-miss-step` and the like.
+- After five misplaced marks in a row, or three turns with no mark, the survey stops, and the holes
+  that are left are reported as "the valve failed".
+- Braking counts as accelerating. The zero may be read at rest, but a hole only at speed.
+- The zero is read at the start of each run and after each lap. A lap ends after the visit in which
+  its zero turns 15 s old. A pressure is withheld if the drift could have curved by over a quarter
+  of the tolerance between its two zeros.
+- A hole is given up for lack of time only if it was the first of its run, or took a full minute.
+- Near the end of a run, a tube that should settle in time goes ahead of one that shouldn't.
+- A tube that's clearly over twice as slow as its size says is a suspected blockage, and is still
+  measured if it settles. One that's clearly over ten times as slow is given up. A partial blockage
+  can go unnoticed in a tube so quick that it settles within a few samples anyway.
+- The sensor's range is ±8,192 Pa, with 1 Pa of noise, and a sample takes 2 ms.
+- Runs are 10 simulated minutes apart, and there's no limit on them without `--max-runs`. A run
+  that's too short to reach its speed is refused.
+- Numbers outside these ranges are refused: a run of 1 to 2,000 m, a speed of 0.1 to 25 m/s, an
+  acceleration of 0.01 to 10 m/s², a tolerance of 0.5 to 100 Pa, a tube of 0.01 to 100 m with a bore
+  of 0.1 to 10 mm, a true pressure within ±100,000 Pa, and a drift within ±500 Pa.
+- An unknown column is refused, and so are two holes whose names differ only in case.
