@@ -72,3 +72,23 @@ test "a report that's lost has its own exit code" with scenarios {
     expect process.wait_for_exit(1m) == 3
   })
 }
+
+test "each printed pressure is within the tolerance on the command line" with scenarios {
+  truths = List.filled_by(100, hole => 300.25 * F64(hole % 7) - 700.0)
+  var input = "hole,length_m,bore_mm,sim_pressure_pa\n"
+  for hole, truth in truths { input.add("h{hole},2,0.8,{truth}\n") }
+  tolerance = each(0.5, 20.0)
+  with_tool(() => {
+    result = run_command("- --run-length 30 --sim-drift 500 --tolerance {tolerance}", input: input)
+    expect result.exit_code == 0
+    var worst = 0.0
+    for hole, truth in truths {
+      [name, pressure, ..] = result.stdout.lines()[hole + 1].words().list() else panic("no row")
+      expect name == "h{hole}"
+      worst = max(worst, ((pressure.to_float() else panic("no pressure")) - truth).abs())
+    }
+
+    // A survey that's far more exact than was asked for has wasted tank time.
+    expect tolerance / 10.0 < worst <= tolerance
+  })
+}

@@ -55,6 +55,11 @@ pub fn survey(tubes: [Tube], settings: Settings) -> Survey {
     last Rig.sample returned sample and sample.motion is :steady and sample.counts == counts
   }
 
+  // Every curve, zero and drift correction works to the tolerance that was asked for.
+  claim before Curve.new(_, tolerance) { identical(tolerance, settings.tolerance) }
+  claim before sensor.read_zero(tolerance) { identical(tolerance, settings.tolerance) }
+  claim before sensor.drift_at(_, _, _, tolerance) { identical(tolerance, settings.tolerance) }
+
   var scanner = Scanner { tubes, settings, ledger: Ledger.new(tubes.size) }
   stopped_by = scanner.take_laps()
   Survey { outcomes: scanner.ledger.outcomes(stopped_by), tally: scanner.tally }

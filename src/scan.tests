@@ -20,12 +20,16 @@ fn simulate_survey(
 // Pressures that are all far apart, so that a reading from the wrong hole can't pass.
 fn staircase(count: Size) -> List<F64> { List.filled_by(count, i => 150.0 * F64(i) - 1000.0) }
 
-// Says "ok" for a hole that was measured to within 2 Pa, and adds "?" for a suspected blockage.
-fn Survey.marks(self, truths: [F64]) -> Text {
+// Says "ok" for a hole that's within the tolerance, and adds "?" for a suspected blockage.
+fn Survey.marks(self, truths: [F64], tolerance: F64 = 2.0) -> Text {
   expect @outcomes.size == truths.size
   marks = List.filled_by(truths.size, hole => {
     mark: Text = match @outcomes[hole].finding {
-      :measured(found) => if found.pressure.is_near(truths[hole], 2.0) { "ok" } else { "WRONG" }
+      :measured(found) => if found.pressure.is_near(truths[hole], tolerance) {
+        "ok"
+      } else {
+        "WRONG"
+      }
       :missed(reason) => reason.name
     }
 
@@ -35,8 +39,13 @@ fn Survey.marks(self, truths: [F64]) -> Text {
   marks.join(" ")
 }
 
-fn Survey.is_all_ok(self, truths: [F64]) -> Bool {
-  @marks(truths).words().all(mark => mark == "ok")
+fn Survey.is_all_ok(self, truths: [F64], tolerance: F64 = 2.0) -> Bool {
+  @marks(truths, tolerance).words().all(mark => mark == "ok")
+}
+
+fn Survey.measurement(self, hole: Size) -> Measurement {
+  :measured(found) = @outcomes[hole].finding else panic("hole {hole} wasn't measured")
+  found
 }
 
 test "holes that don't fit in a run are carried into the next, through the drift" {
@@ -211,4 +220,42 @@ test "a pressure isn't printed if its zeros are too far apart to follow the drif
   tow = Tow { length, speed: 4.0, acceleration: 0.01 }
   found = simulate_survey(clear_tubes(truths, 0.2), tow, Faults { drift: 500.0 })
   expect found.marks(truths) == marks
+}
+
+// A pressure that's outside the tolerance is too rare for a test to meet, even with half the
+// margin. So this looks at the scatter, which has to leave room for five standard errors.
+test "the errors are a small part of whichever tolerance was asked for" {
+  tolerance: Tolerance = each(0.5, 1.0, 2.0, 10.0, 100.0)
+  truths = List.filled_by(200, hole => 300.0 * F64(hole % 3) - 700.0)
+  found = simulate_survey(
+    clear_tubes(truths, 0.05),
+    Tow { length: 13.0 },
+    Faults { drift: 500.0 },
+    Settings { tolerance },
+  )
+
+  expect found.is_all_ok(truths, tolerance)
+  errors = List.filled_by(truths.size, hole => found.measurement(hole).pressure - truths[hole])
+  expect (errors.sum(error => error * error) / F64(errors.size)).sqrt() < tolerance / 5.0
+}
+
+test "a looser tolerance spends less time on each hole, and on the zero" {
+  surveys = [Tolerance(0.5), 2.0, 8.0].map(tolerance => {
+    simulate_survey(clear_tubes([900.0]), settings: Settings { tolerance })
+  })
+
+  for index in 1..surveys.size {
+    (tight, loose) = (surveys[index - 1], surveys[index])
+    expect loose.measurement(0).dwell < tight.measurement(0).dwell
+    expect loose.tally.zeros[0].time < tight.tally.zeros[0].time
+  }
+}
+
+test "how far apart the zeros may be depends on the tolerance" {
+  // The carriage takes 400 s to speed up after the first zero, so the drift could curve a little.
+  (tolerance, marks) = each((Tolerance(1.0), "drift_unknown"), (Tolerance(2.0), "ok"))
+  tow = Tow { length: 1800.0, speed: 4.0, acceleration: 0.01 }
+  settings = Settings { tolerance }
+  found = simulate_survey(clear_tubes([900.0], 5.0), tow, Faults { drift: 500.0 }, settings)
+  expect found.marks([900.0], tolerance) == marks
 }
