@@ -81,14 +81,17 @@ test "each printed pressure is within the tolerance on the command line" with sc
   with_tool(() => {
     result = run_command("- --run-length 30 --sim-drift 500 --tolerance {tolerance}", input: input)
     expect result.exit_code == 0
-    var worst = 0.0
+    var worst = 0.0, squares = 0.0
     for hole, truth in truths {
       [name, pressure, ..] = result.stdout.lines()[hole + 1].words().list() else panic("no row")
       expect name == "h{hole}"
-      worst = max(worst, ((pressure.to_float() else panic("no pressure")) - truth).abs())
+      error = (pressure.to_float() else panic("no pressure")) - truth
+      worst = max(worst, error.abs())
+      squares += error * error
     }
 
     // A survey that's far more exact than was asked for has wasted tank time.
     expect tolerance / 10.0 < worst <= tolerance
+    expect (squares / F64(truths.size)).sqrt() < tolerance / 5.0
   })
 }

@@ -259,3 +259,34 @@ test "how far apart the zeros may be depends on the tolerance" {
   found = simulate_survey(clear_tubes([900.0], 5.0), tow, Faults { drift: 500.0 }, settings)
   expect found.marks([900.0], tolerance) == marks
 }
+
+test "a slow tube's pressure is corrected for the drift during its visit" {
+  // The sensor drifts by several times the tolerance while each of these settles.
+  truths = [1500.0, -900.0, 40.0, 700.0]
+  faults = Faults { drift: each(-500.0, 500.0) }
+  found = simulate_survey(clear_tubes(truths, 1.5), long_tow, faults, Settings { tolerance: 0.5 })
+  expect found.is_all_ok(truths, 0.5)
+}
+
+// Surveys with a sensor that has been on for so long that it's off by the whole of the drift.
+fn survey_when_warm(list: TubeList, faults: Faults) -> Survey {
+  with Rig = Tank.new(list, long_tow, faults, 1) {
+    Rig.wait(3h)
+    survey(list.tubes, usual)
+  }
+}
+
+test "a sensor that has drifted far still tells an open hole from a sealed tube" {
+  truths = List.filled(4, each(0.0, 250.0, 500.0, -300.0))
+  var list = clear_tubes(truths)
+  list.truths[2].blocked_percent = 100.0
+  found = survey_when_warm(list, Faults { drift: each(-500.0, -250.0, 250.0, 500.0) })
+  expect found.marks(truths) == "ok ok no_response? ok"
+}
+
+test "a second look that's redone after a slip starts from another pressure too" {
+  truths = List.filled(3, each(0.0, 300.0, 500.0))
+  step = each(1..=25)
+  faults = each(Faults { missed_steps: [step] }, Faults { doubled_steps: [step] })
+  expect simulate_survey(clear_tubes(truths, 0.02), faults: faults).is_all_ok(truths)
+}
