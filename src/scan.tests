@@ -290,3 +290,34 @@ test "a second look that's redone after a slip starts from another pressure too"
   faults = each(Faults { missed_steps: [step] }, Faults { doubled_steps: [step] })
   expect simulate_survey(clear_tubes(truths, 0.02), faults: faults).is_all_ok(truths)
 }
+
+// Spoils each lap that has an x in `laps`, by leaving the valve on the mark at its first step.
+// Finding the mark takes a whole turn, then as at the start.
+fn spoil_laps(laps: Str, holes: Size) -> Faults {
+  ports = rig.first_hole_port + holes
+  var steps = ports, missed_steps = List<Int>()
+  for lap in laps.chars {
+    if lap == 'x' {
+      steps += 1
+      missed_steps.push(steps)
+    }
+
+    steps += ports
+  }
+
+  Faults { missed_steps }
+}
+
+test "the fifth misplaced mark in a row ends the survey, and a good lap starts the count again" {
+  lost = "valve_fault valve_fault valve_fault"
+  (laps, marks) = each(
+    ("xxxx", "ok ok ok ok ok ok"),
+    ("xxxxx", "{lost} {lost}"),
+    ("xxxx.xxxx", "ok ok ok ok ok ok"),
+    ("xxxx.xxxxx", "ok ok ok {lost}"),
+  )
+
+  truths = staircase(6)
+  found = simulate_survey(clear_tubes(truths, 0.15), short_tow, spoil_laps(laps, 6))
+  expect found.marks(truths) == marks and found.tally.misplaced_marks == laps.count("x")
+}

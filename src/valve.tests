@@ -34,3 +34,10 @@ test "a valve that's stuck on the mark doesn't pass for one that went round" {
 test "the search gives up on a valve that's stuck elsewhere" {
   with Rig = tank_with(three_holes, Faults { jam_step: 3 }) { expect not find_mark(5) }
 }
+
+test "the search takes three turns' steps at most" {
+  missed = each(10, 11)
+  with Rig = tank_with(three_holes, Faults { missed_steps: List.filled_by(missed, i => i + 2) }) {
+    expect find_mark(5) == (missed == 10) and Rig.step.calls.size == 15
+  }
+}
