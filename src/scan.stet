@@ -48,6 +48,10 @@ pub fn survey(tubes: [Tube], settings: Settings) -> Survey {
   claim result.outcomes.size == tubes.size
   claim never uses Ledger.record except [Scanner.take_lap]
 
+  // A lap counts its steps from the mark, and the zero is read only there.
+  claim before Scanner.take_lap(_) { last Rig.step returned true }
+  claim before sensor.read_zero(_) { last Rig.step returned true }
+
   // A curve is given only what the sensor has just shown at speed. The only other reader is the
   // zero's average, which has a claim of its own.
   claim never uses Rig.sample except [sensor.follow, sensor.average]
@@ -96,7 +100,7 @@ fn Scanner.take_laps(edit self) -> Reason? {
 fn Scanner.take_lap(edit self) {
   // Nothing is kept unless the mark showed after exactly one turn's steps, and not before.
   claim before Ledger.record(_, _, _) {
-    Rig.step.calls.size == (old self).ports()
+    Rig.step.calls.size == rig.first_hole_port + (old @tubes).size
       and valve.marks_seen() == 1
       and last Rig.step returned true
   }
@@ -106,6 +110,18 @@ fn Scanner.take_lap(edit self) {
 
   // Each hole is read after the number of steps that leads to its port.
   claim before Scanner.stop_at(_, hole) { Rig.step.calls.size == rig.first_hole_port + hole }
+
+  // What's kept for a hole was made from a stop at that hole, in this lap.
+  claim before Ledger.record(_, hole, entry) {
+    last Stop.entry(stop) returned made
+      and stop.hole == hole
+      and made is some(kept)
+      and identical(kept, entry)
+  }
+
+  claim before Stop.entry(stop, _, _, _, _) {
+    any Scanner.stop_at(_, hole) returned made { hole == stop.hole and identical(made, stop) }
+  }
 
   @unconfirmed_visits = 0
   opening = @fresh_zero.take() else @read_zero()
@@ -157,6 +173,8 @@ fn Scanner.visit_holes(edit self, edit turn: Turn, opening: Zero) -> List<Stop> 
 }
 
 fn Scanner.stop_at(edit self, hole: Size) -> Stop {
+  claim Rig.step never called
+
   // The valve is in place before a run starts, so that its first hole has all the time there is.
   had_whole_run = not @is_launched
   if had_whole_run { @launch() }

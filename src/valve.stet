@@ -40,6 +40,10 @@ const search_turns = 3
 
 // Steps from wherever the valve is until the mark shows, and returns whether it did.
 pub fn find_mark(ports: Size) -> Bool {
+  // It stops at the first mark, and gives up only after three turns without one.
+  claim if result { marks_seen() == 1 and last Rig.step returned true }
+  claim if not result { marks_seen() == 0 and Rig.step.calls.size == 3 * ports }
+
   for _ in 0..search_turns * ports {
     if Rig.step() { return true }
   }
