@@ -3,7 +3,9 @@
 ## Open questions
 - **Can the real valve both miss a step and take an extra one?** If it does both within one turn,
   the index mark comes round on time, and the holes between the two slips get a neighbor's pressure.
-  One mark can't show that, so such a valve needs an encoder. Slips in one direction are all caught.
+  The same goes for a valve with an odd number of ports that moves two at every step of a turn: it
+  jumps the mark once, and lands on it on time. One mark can't show either, so such a valve needs an
+  encoder. Any other slips in one direction are caught.
 - **May the valve have a reference port?** The spec names only a zero port. But a sealed tube reads
   just like an open one whose hole is at the pressure already in the sensor, and near 0 Pa the zero
   port can't tell them apart. So port 1 is taken to have a steady 500 Pa or so.

@@ -41,3 +41,28 @@ test "the search takes three turns' steps at most" {
     expect find_mark(5) == (missed == 10) and Rig.step.calls.size == 15
   }
 }
+
+test "the only turns that fool the mark are the two kinds that NOTES.md names" {
+  ports = each(3..=6)
+
+  // The digits of this, in base 3, say how many ports the valve moves at each step.
+  pattern = each(0..3.pow(ports))
+  moves = List.filled_by(ports, step => pattern / 3.pow(step) % 3)
+  steps = List.filled_by(ports, step => step + 1)
+  faults = Faults {
+    missed_steps: steps.filter(step => moves[step - 1] == 0),
+    doubled_steps: steps.filter(step => moves[step - 1] == 2),
+  }
+
+  with Rig = tank_with(List.filled(ports - rig.first_hole_port, 0.0), faults) {
+    var turn = Turn.new(ports)
+    turn.finish() catch MisplacedMark(_) {
+      expect moves.any(move => move != 1)
+      return
+    }
+  }
+
+  slips_cancel = moves.count(move => move == 0) == moves.count(move => move == 2)
+  goes_round_twice = ports % 2 == 1 and moves.all(move => move == 2)
+  expect slips_cancel or goes_round_twice
+}
