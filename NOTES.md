@@ -35,7 +35,8 @@
 - Near the end of a run, a tube that should settle in time goes ahead of one that shouldn't.
 - A tube that's clearly over twice as slow as its size says is a suspected blockage, and is still
   measured if it settles. One that's clearly over ten times as slow is given up. A partial blockage
-  can go unnoticed in a tube so quick that it settles within a few samples anyway.
+  can go unnoticed in a tube so quick that it settles within a few samples anyway, and a lag
+  that's shorter than one sample is never called slow.
 - The sensor's range is ±8,192 Pa, with 1 Pa of noise, and a sample takes 2 ms.
 - Runs are 10 simulated minutes apart, and there's no limit on them without `--max-runs`. A run
   that's too short to reach its speed is refused.

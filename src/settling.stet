@@ -115,7 +115,9 @@ fn Curve.has_seen_the_bend(self, found: Fit) -> Bool {
 }
 
 fn Curve.is_surely_slower(self, found: Fit, times: Int) -> Bool {
-  limit = (-@bin_seconds() / (F64(times) * @expected_time_constant)).exp()
+  // Noise after a small step can pass for a lag of part of a sample, so that's never called slow.
+  time_constant = max(F64(times) * @expected_time_constant, rig.sample_time.float_seconds())
+  limit = (-@bin_seconds() / time_constant).exp()
   found.ratio - ratio_errors * found.ratio_error > limit
 }
 

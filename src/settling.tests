@@ -97,3 +97,11 @@ test "drift alone isn't taken for a response" {
   trial = Trial { to: 0.0, expected_time_constant: 20.0, drift_rate: 0.5 }
   expect trial.run().verdict is :still(_)
 }
+
+test "noise just after a small step isn't taken for a lag in a tube that has none" {
+  (to, seed) = each((8.9143, 1642), (6.9442, 9136), (11.6633, 22338), (13.5413, 82866))
+  tolerance: Tolerance = each(0.5, 2.0)
+  trial = Trial { to, time_constant: 0.00001, expected_time_constant: 0.00001, tolerance }
+  ending = trial.run(seed)
+  expect ending.verdict is :still(_) | :settled(_) and not ending.looks_slow
+}
