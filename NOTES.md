@@ -37,7 +37,8 @@
   measured if it settles. One that's clearly over ten times as slow is given up. A partial blockage
   can go unnoticed in a tube so quick that it settles within a few samples anyway, and a lag
   that's shorter than one sample is never called slow.
-- The sensor's range is ±8,192 Pa, with 1 Pa of noise, and a sample takes 2 ms.
+- The sensor's range is ±8,192 Pa, with 1 Pa of noise, and a sample takes 2 ms. A hole whose
+  reading clips is looked at again if the last hole had left the sensor within 50 Pa of its limit.
 - Runs are 10 simulated minutes apart, and there's no limit on them without `--max-runs`. A run
   that's too short to reach its speed is refused.
 - Numbers outside these ranges are refused: a run of 1 to 2,000 m, a speed of 0.1 to 25 m/s, an

@@ -163,7 +163,7 @@ fn Scanner.visit_holes(edit self, edit turn: Turn, opening: Zero) -> List<Stop> 
     stops.push(stop)
 
     // A sensor that's over its range has to be vented, or it would clip at the next hole too.
-    if stop.visit.ending is :interrupted | :decided(:over_range) { break }
+    if stop.visit.ending is :interrupted | :decided(:over_range | :began_at_limit) { break }
     if Rig.now() - opening.time >= zero_interval { break }
     pressure = stop.visit.last_level - opening.level
     hole = plan.next_hole(@ledger.entries, @tubes, hole, pressure, Rig.time_left()) else break
@@ -215,12 +215,13 @@ fn Stop.entry(self, opening: Zero, closing: Zero, run: Size, tolerance: Toleranc
     :decided(:still(level)) => :still_at(level - opening.level)
     :decided(:too_slow) => missed(:too_slow, true)
     :decided(:over_range) => missed(:over_range, @visit.looks_slow)
+    :decided(:began_at_limit) => @failed_for(:over_range)
     :out_of_time => missed(:dwell_too_long, @visit.looks_slow)
     :interrupted => @failed_for(:run_too_short)
   }
 }
 
-// A hole that ran into the end of a run is given up only if no other run could go better.
+// A hole whose visit was spoiled is given up only if no other run could go better.
 fn Stop.failed_for(self, reason: Reason) -> Entry? {
   if @had_whole_run { missed(reason, @visit.looks_slow) } else { none }
 }

@@ -321,3 +321,19 @@ test "the fifth misplaced mark in a row ends the survey, and a good lap starts t
   found = simulate_survey(clear_tubes(truths, 0.15), short_tow, spoil_laps(laps, 6))
   expect found.marks(truths) == marks and found.tally.misplaced_marks == laps.count("x")
 }
+
+test "a hole isn't called over the range because the last one left the sensor past its limit" {
+  // The first hole's level is found by looking ahead, and for some of these the very next sample
+  // would have clipped.
+  truths = [each(-20.0, 20.0) * F64(each(410..450)), 300.0]
+  found = simulate_survey(clear_tubes(truths, 0.01), settings: Settings { tolerance: 10.0 })
+  expect found.marks(truths, 10.0).ends_with(" ok")
+}
+
+test "a sealed tube is found although noise clips the pressure that the last hole left" {
+  truths = [each(-8189.0, 8189.0), 300.0]
+  var list = clear_tubes(truths, 0.001)
+  list.tubes[1].time_constant = 2.0
+  list.truths[1].blocked_percent = 100.0
+  expect simulate_survey(list).marks(truths) == "ok no_response?"
+}

@@ -22,6 +22,9 @@ fn min_change(seconds: F64) -> F64 { 8.0 * rig.sensor_noise + 4.0 * rig.max_drif
 // fit looks, it has to have seen this many time constants, at the longest that the tube's could be.
 const min_time_constants = 1.5
 
+// From any further off, noise and a minute's drift can't take a reading to the end of the range.
+const limit_margin = 50.0  // Pa
+
 // These are multiples of the time constant that the tube should have.
 const patience = 2.0  // how long to look before giving up
 pub const suspect_slowness = 2
@@ -33,6 +36,7 @@ pub type Verdict =
   | still(F64)  // The reading stayed at this level. The tube is sealed, or the hole is at it too.
   | too_slow
   | over_range
+  | began_at_limit  // It clipped, but that may be down to what the last hole left in the sensor.
 
 pub data Settled {
   level: F64,
@@ -48,6 +52,7 @@ pub type Curve {
   bin_width: Size = 1,  // in samples
   partial_sum: Int = 0,
   partial_count: Size = 0,
+  began_at_limit: Bool = false,
   pub readonly latest_level: F64 = 0.0,
   // Whether the latest fit shows a tube that's clearly slower than it should be.
   pub readonly looks_slow: Bool = false,
@@ -62,7 +67,11 @@ pub fn Curve.new(expected_time_constant: F64, tolerance: Tolerance) -> Curve {
 pub fn Curve.add(edit self, counts: i16) -> Verdict? {
   claim never allocates
 
-  if counts == i16.min_value() or counts == i16.max_value() { return :over_range }
+  if @bin_count == 0 { @began_at_limit = is_near_limit(counts) }
+  if counts == i16.min_value() or counts == i16.max_value() {
+    return if @began_at_limit { :began_at_limit } else { :over_range }
+  }
+
   @latest_level = F64(counts) * rig.pascals_per_count
   @partial_sum += counts
   @partial_count += 1
@@ -71,6 +80,10 @@ pub fn Curve.add(edit self, counts: i16) -> Verdict? {
   @close_bin()
   if @bin_count < min_bins { return none }
   @judge()
+}
+
+fn is_near_limit(counts: i16) -> Bool {
+  F64(i16.max_value() - Int(counts).abs()) * rig.pascals_per_count < limit_margin
 }
 
 fn Curve.close_bin(edit self) {
