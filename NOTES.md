@@ -25,8 +25,9 @@
   20 ms a step, and the sensor is shut off while it turns. The tubes are full of air.
 - The mark is checked at every step. The survey begins by turning the valve to it, and those steps
   count in `--sim-miss-step` and the like.
-- After five misplaced marks in a row, or three turns with no mark, the survey stops, and the holes
-  that are left are reported as "the valve failed".
+- After five misplaced marks in a row, three turns with no mark, or ten runs in a row that misplaced
+  marks left with nothing to keep, the survey stops, and the holes that are left are reported as
+  "the valve failed".
 - Braking counts as accelerating. The zero may be read at rest, but a hole only at speed.
 - The zero is read at the start of each run and after each lap. A lap ends after the visit in which
   its zero turns 15 s old. A pressure is withheld if the drift could have curved by over a quarter

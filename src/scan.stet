@@ -15,6 +15,10 @@ const zero_interval = 15s
 // After this many misplaced marks in a row, the valve isn't worth any more tank time.
 const max_bad_laps = 5
 
+// Nor is it after this many runs in a row that kept nothing. A valve that slips only under way can
+// spoil every run, with a good but empty lap after each.
+const max_wasted_runs = 10
+
 pub data Settings { tolerance: Tolerance, max_runs: Int? = none }
 
 pub data Tally {
@@ -39,6 +43,7 @@ type Scanner {
   is_launched: Bool = false,
   fresh_zero: Zero? = none,  // one that has just closed a lap, and can open the next
   unconfirmed_visits: Size = 0,
+  wasted_runs: Size = 0,  // how many have begun since an entry was last recorded
 }
   claim @ledger.entries.size == @tubes.size
 
@@ -78,6 +83,7 @@ fn Scanner.take_laps(edit self) -> Reason? {
   while not @ledger.is_complete() {
     if @is_launched and Rig.motion() is :at_rest {
       if @settings.max_runs is some(limit) and @tally.runs >= limit { return :out_of_runs }
+      if @wasted_runs >= max_wasted_runs { return :valve_fault }
       Rig.return_carriage()
       @is_launched = false
       @fresh_zero = none
@@ -134,6 +140,7 @@ fn Scanner.take_lap(edit self) {
   for stop in stops {
     entry = stop.entry(opening, closing, @tally.runs, @settings.tolerance) else continue
     @ledger.record(stop.hole, entry)
+    @wasted_runs = 0
   }
 }
 
@@ -187,6 +194,7 @@ fn Scanner.launch(edit self) {
   Rig.launch()
   @is_launched = true
   @tally.runs += 1
+  @wasted_runs += 1
   sensor.wait_while_accelerating()
 }
 

@@ -337,3 +337,41 @@ test "a sealed tube is found although noise clips the pressure that the last hol
   list.truths[1].blocked_percent = 100.0
   expect simulate_survey(list).marks(truths) == "ok no_response?"
 }
+
+// A valve that misses its first step after the carriage starts to brake, in each of its first runs.
+type Sticking { runs_left: Int, will_stick: Bool = false }
+
+Sticking is Rig {
+  forward now, wait, open, sample, motion, time_left, return_carriage
+
+  fn launch(edit self) {
+    @will_stick = @runs_left > 0
+    @runs_left -= 1
+    Rig.launch()
+  }
+
+  fn step(edit self) -> Bool {
+    if not @will_stick or Rig.motion() is not :accelerating { return Rig.step() }
+    @will_stick = false
+    false
+  }
+}
+
+test "a valve that spoils every run ends the survey, though it works between them" {
+  // Each spoiled lap is followed by a good one that's too late to see anything, so there are never
+  // two misplaced marks in a row.
+  (runs_left, marks) = each((9, "run_too_short"), (10, "valve_fault"), (1000, "valve_fault"))
+  list = clear_tubes([700.0], 5.0)
+  found = with Rig = Tank.new(list, short_tow, Faults {}, 1) {
+    with Rig = (Sticking { runs_left }) { survey(list.tubes, Settings { ..usual, max_runs: 50 }) }
+  }
+
+  expect found.tally.runs == 10 and found.marks([700.0]) == marks
+}
+
+test "a survey that keeps something from each run can take any number of them" {
+  truths = staircase(12)
+  found = simulate_survey(clear_tubes(truths, 5.0), short_tow)
+  expect found.tally.runs == 12
+  expect found.marks(truths).words().all(mark => mark == "run_too_short")
+}
