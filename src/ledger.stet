@@ -23,19 +23,37 @@ pub type Entry =
   | still_at(F64)  // One visit found no change from this pressure, so it needs a second.
   | done(Outcome)
 
+// The most times that a hole's entry can still change.
+pub spec fn looks_left(entry: Entry) -> Int {
+  match entry {
+    :waiting => 2
+    :still_at(_) => 1
+    :done(_) => 0
+  }
+}
+
 pub type Ledger { pub readonly entries: List<Entry> }
+
+pub spec fn Ledger.work_left(self) -> Int {
+  claim result >= 0
+
+  @entries.sum(entry => looks_left(entry))
+}
 
 pub fn Ledger.new(holes: Size) -> Ledger {
   claim result.entries.size == holes and result.entries.all(entry => entry is :waiting)
+  claim result.work_left() == 2 * holes
 
   Ledger { entries: List.filled(holes, Entry.waiting) }
 }
 
 pub fn Ledger.is_complete(self) -> Bool { @entries.all(entry => entry is :done(_)) }
 
-// A hole that's done can't be recorded again.
+// Each record takes a hole nearer to being done, so one that's done can't be recorded again.
 pub fn Ledger.record(edit self, hole: Size, entry: Entry) {
   require hole < @entries.size and @entries[hole] is not :done(_)
+  proved require hole < @entries.size and looks_left(entry) < looks_left(@entries[hole])
+  claim @work_left() < (old self).work_left()
   claim @entries.size == (old @entries).size and identical(@entries[hole], entry)
   claim every other in 0..@entries.size {
     other == hole or identical(@entries[other], (old @entries)[other])

@@ -33,6 +33,9 @@ pub fn next_hole(
   time_left: Duration,
 ) -> Size? {
   require entries.size == tubes.size
+  claim if result is some(hole) {
+    current < hole < entries.size and can_learn(entries[hole], pressure)
+  }
 
   var nearest: Size? = none
   for hole in current + 1..entries.size {

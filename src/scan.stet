@@ -1,7 +1,7 @@
 // Runs the survey, a lap at a time. A lap is one turn of the valve: it leaves the zero port, stops
 // at some holes, and comes round to the mark and the zero port again. What it saw goes in the
 // ledger only then, so a misplaced mark leaves those holes waiting for another lap.
-import ./ledger { Entry, Ledger, Measurement, Outcome, Reason }
+import ./ledger { Entry, Ledger, Measurement, Outcome, Reason, looks_left }
 import ./plan
 import ./rig { Rig }
 import ./sensor { Visit, Zero }
@@ -46,12 +46,34 @@ type Scanner {
   wasted_runs: Size = 0,  // how many have begun since an entry was last recorded
 }
   claim @ledger.entries.size == @tubes.size
+  claim every entry in @ledger.entries { is_from_a_visit(entry) }
+
+// These two reasons are only for holes that the survey never got to.
+spec fn is_from_a_visit(entry: Entry) -> Bool {
+  not (entry is :done(outcome) and outcome.finding is :missed(:out_of_runs | :valve_fault))
+}
 
 data Stop { hole: Size, visit: Visit, had_whole_run: Bool, is_second_look: Bool }
 
 pub fn survey(tubes: [Tube], settings: Settings) -> Survey {
   claim result.outcomes.size == tubes.size
   claim never uses Ledger.record except [Scanner.take_lap]
+
+  // A hole costs two runs at most, and a misplaced mark one. However the valve behaves, the runs
+  // have a limit.
+  claim result.tally.runs == Rig.launch.calls.size
+  claim result.tally.runs <= 2 * tubes.size + result.tally.misplaced_marks
+  claim result.tally.runs <= 20 * tubes.size
+  claim if settings.max_runs is some(limit) { result.tally.runs <= max(limit, 1) }
+
+  // It comes back to every hole, unless the runs are used up or the valve really has failed.
+  claim every outcome in result.outcomes {
+    match outcome.finding {
+      :missed(:out_of_runs) => settings.max_runs is some(limit) and result.tally.runs >= limit
+      :missed(:valve_fault) => result.tally.misplaced_marks >= 5 or valve.find_mark returned false
+      else => true
+    }
+  }
 
   // A lap counts its steps from the mark, and the zero is read only there.
   claim before Scanner.take_lap(_) { last Rig.step returned true }
@@ -78,9 +100,34 @@ fn Scanner.ports(self) -> Size { rig.first_hole_port + @tubes.size }
 
 // Returns why it stopped with holes still waiting, if it did.
 fn Scanner.take_laps(edit self) -> Reason? {
+  proved require not @is_launched and @wasted_runs == 0 and @tally.runs == 0
+  claim @tally.runs == Rig.launch.calls.size
+  claim @tally.runs <= (old @ledger).work_left() + @tally.misplaced_marks
+  claim @tally.runs <= max_wasted_runs * (old @ledger).work_left()
+  claim if old @settings.max_runs is some(limit) { @tally.runs <= max(limit, 1) }
+  claim match result {
+    none => @ledger.is_complete()
+    some(:out_of_runs) => old @settings.max_runs is some(limit) and @tally.runs >= limit
+    some(:valve_fault) => @tally.misplaced_marks >= 5 or valve.find_mark returned false
+    else => false
+  }
+
   if not valve.find_mark(@ports()) { return :valve_fault }
   var bad_laps = 0
   while not @ledger.is_complete() {
+    spec work_done = (old @ledger).work_left() - @ledger.work_left()
+
+    invariant identical(@settings, old @settings) and @tally.runs == Rig.launch.calls.size
+    invariant 0 <= bad_laps < max_bad_laps and bad_laps <= @tally.misplaced_marks
+    invariant @wasted_runs <= @tally.misplaced_marks
+    invariant @wasted_runs + (if @is_launched { 0 } else { 1 }) <= max_wasted_runs
+    invariant @tally.runs <= work_done + @tally.misplaced_marks
+    invariant @tally.runs <= max_wasted_runs * work_done + @wasted_runs
+    invariant @wasted_runs == 0 or @ledger.work_left() > 0
+    invariant if @settings.max_runs is some(limit) {
+      @tally.runs + (if @is_launched { 0 } else { 1 }) <= max(limit, 1)
+    }
+
     if @is_launched and Rig.motion() is :at_rest {
       if @settings.max_runs is some(limit) and @tally.runs >= limit { return :out_of_runs }
       if @wasted_runs >= max_wasted_runs { return :valve_fault }
@@ -101,6 +148,25 @@ fn Scanner.take_laps(edit self) -> Reason? {
   }
 
   none
+}
+
+// The carriage was launched once if it's newly under way, and otherwise not at all.
+spec fn Scanner.has_counted_launches(self, earlier: Scanner) -> Bool {
+  launches = if @is_launched and not earlier.is_launched { 1 } else { 0 }
+  Rig.launch.calls.size == launches
+    and @tally.runs == earlier.tally.runs + launches
+    and (@is_launched or not earlier.is_launched)
+}
+
+// The call that's being described made this stop, at the hole that it names.
+spec fn Stop.was_made_here(self) -> Bool {
+  any Scanner.stop_at(_, hole) returned made { hole == @hole and identical(made, self) }
+}
+
+// Its hole isn't done, and it knows whether the hole has had a first look.
+spec fn Stop.suits(self, ledger: Ledger) -> Bool {
+  @hole < ledger.entries.size
+    and looks_left(ledger.entries[@hole]) == if @is_second_look { 1 } else { 2 }
 }
 
 fn Scanner.take_lap(edit self) {
@@ -125,9 +191,20 @@ fn Scanner.take_lap(edit self) {
       and identical(kept, entry)
   }
 
-  claim before Stop.entry(stop, _, _, _, _) {
-    any Scanner.stop_at(_, hole) returned made { hole == stop.hole and identical(made, stop) }
-  }
+  claim before Stop.entry(stop, _, _, _, _) { stop.was_made_here() }
+
+  // A lap starts a run only if none is under way. If it does, and its mark is good, it gets
+  // somewhere.
+  claim @has_counted_launches(old self)
+  claim @ledger.work_left() <= (old @ledger).work_left()
+  claim if succeeds and not old @is_launched { @ledger.work_left() < (old @ledger).work_left() }
+  claim if succeeds { @is_launched }
+  claim @wasted_runs
+    == if @ledger.work_left() < (old @ledger).work_left() {
+      0
+    } else {
+      old @wasted_runs + Rig.launch.calls.size
+    }
 
   @unconfirmed_visits = 0
   opening = @fresh_zero.take() else @read_zero()
@@ -137,7 +214,19 @@ fn Scanner.take_lap(edit self) {
 
   closing = @read_zero()
   @fresh_zero = closing
-  for stop in stops {
+  spec wasted_runs = @wasted_runs
+  for index, stop in stops {
+    invariant @ledger.entries.size == @tubes.size
+    invariant every entry in @ledger.entries { is_from_a_visit(entry) }
+    invariant every later in index..stops.size { stops[later].suits(@ledger) }
+    invariant @ledger.work_left() <= (old @ledger).work_left()
+    invariant if index > 0 and stops[0].had_whole_run {
+      @ledger.work_left() < (old @ledger).work_left()
+    }
+
+    invariant @wasted_runs
+      == if @ledger.work_left() < (old @ledger).work_left() { 0 } else { wasted_runs }
+
     entry = stop.entry(opening, closing, @tally.runs, @settings.tolerance) else continue
     @ledger.record(stop.hole, entry)
     @wasted_runs = 0
@@ -154,6 +243,21 @@ fn Scanner.visit_holes(edit self, edit turn: Turn, opening: Zero) -> List<Stop> 
   claim turn.ports == old turn.ports
   claim if succeeds { Rig.step.calls.size == turn.steps - old turn.steps }
   claim if succeeds and turn.steps < turn.ports { valve.marks_seen() == 0 }
+  claim @has_counted_launches(old self) and @wasted_runs == old @wasted_runs + Rig.launch.calls.size
+  claim if succeeds {
+    @is_launched and result.size > 0 and result[0].had_whole_run == not old @is_launched
+  }
+
+  // It stops only at holes that aren't done, and at none of them twice.
+  claim if succeeds {
+    every stop in result { stop.was_made_here() and stop.suits(@ledger) }
+  }
+
+  claim if succeeds {
+    every later in 0..result.size {
+      every earlier in 0..later { result[earlier].hole < result[later].hole }
+    }
+  }
 
   var hole = plan.first_hole(@ledger.entries) else panic("a lap has a hole to visit")
   if not plan.can_learn(@ledger.entries[hole], 0.0) {
@@ -164,6 +268,20 @@ fn Scanner.visit_holes(edit self, edit turn: Turn, opening: Zero) -> List<Stop> 
   var stops = List<Stop>()
   loop {
     invariant turn.steps == turn.ports or valve.marks_seen() == 0
+    invariant @has_counted_launches(old self)
+      and @wasted_runs == old @wasted_runs + Rig.launch.calls.size
+    invariant hole < @ledger.entries.size and @ledger.entries[hole] is not :done(_)
+    invariant every stop in stops { stop.was_made_here() }
+    invariant every stop in stops { stop.hole < hole and stop.suits(@ledger) }
+    invariant every later in 0..stops.size {
+      every earlier in 0..later { stops[earlier].hole < stops[later].hole }
+    }
+
+    invariant if stops.is_empty() {
+      @is_launched == old @is_launched
+    } else {
+      @is_launched and stops[0].had_whole_run == not old @is_launched
+    }
 
     turn.advance_to(rig.first_hole_port + hole)
     stop = @stop_at(hole)
@@ -181,6 +299,9 @@ fn Scanner.visit_holes(edit self, edit turn: Turn, opening: Zero) -> List<Stop> 
 
 fn Scanner.stop_at(edit self, hole: Size) -> Stop {
   claim Rig.step never called
+
+  // A visit counts as having had a whole run only if the run began with it.
+  claim result.had_whole_run == Rig.launch called
 
   // The valve is in place before a run starts, so that its first hole has all the time there is.
   had_whole_run = not @is_launched
@@ -202,6 +323,10 @@ fn Scanner.launch(edit self) {
 fn Stop.entry(self, opening: Zero, closing: Zero, run: Size, tolerance: Tolerance) -> Entry? {
   claim if @visit.ending is :interrupted and not @had_whole_run { result is none }
   claim if @had_whole_run { result is not none }
+  claim if result is some(entry) {
+    is_from_a_visit(entry) and looks_left(entry) < if @is_second_look { 1 } else { 2 }
+  }
+
   claim if result is some(:done(outcome)) and outcome.finding is :measured(_) {
     @visit.ending is :decided(:settled(_))
   }
