@@ -42,6 +42,8 @@
   reading clips is looked at again if the last hole had left the sensor within 50 Pa of its limit.
 - Runs are 10 simulated minutes apart, and there's no limit on them without `--max-runs`. A run
   that's too short to reach its speed is refused.
+- A carriage that's still moving after six hours is taken to be broken, and the program panics rather
+  than wait for ever. No run that's accepted is that long.
 - Numbers outside these ranges are refused: a run of 1 to 2,000 m, a speed of 0.1 to 25 m/s, an
   acceleration of 0.01 to 10 m/s², a tolerance of 0.5 to 100 Pa, a tube of 0.01 to 100 m with a bore
   of 0.1 to 10 mm, a true pressure within ±100,000 Pa, and a drift within ±500 Pa.

@@ -9,6 +9,9 @@ pub const first_hole_port = 2
 pub const step_time = 20ms
 pub const sample_time = 2ms
 pub const vent_time = 100ms  // for the sensor to reach the zero or reference port's pressure
+
+// from launch to rest, which is more than the longest, slowest run takes
+pub const max_run_time = 6h
 pub const reference_pressure = 500.0  // Pa
 pub const pascals_per_count = 0.25
 pub const sensor_noise = 1.0             // Pa, the standard deviation of one sample
@@ -47,3 +50,6 @@ pub port Rig {
   // Brings the carriage back from the end of a run, and waits until the water is calm.
   return_carriage()
 }
+
+// The survey ends only if each run does, so whatever waits on the carriage gives up here.
+pub fn run_never_ended() -> never { panic("the carriage is still moving after the longest run") }

@@ -19,6 +19,9 @@ const max_bad_laps = 5
 // spoil every run, with a good but empty lap after each.
 const max_wasted_runs = 10
 
+// A lap takes at least one step.
+const max_laps_in_run = rig.max_run_time / rig.step_time
+
 pub data Settings { tolerance: Tolerance, max_runs: Int? = none }
 
 pub data Tally {
@@ -56,6 +59,7 @@ spec fn is_from_a_visit(entry: Entry) -> Bool {
 data Stop { hole: Size, visit: Visit, had_whole_run: Bool, is_second_look: Bool }
 
 pub fn survey(tubes: [Tube], settings: Settings) -> Survey {
+  claim terminates
   claim result.outcomes.size == tubes.size
   claim never uses Ledger.record except [Scanner.take_lap]
 
@@ -113,8 +117,16 @@ fn Scanner.take_laps(edit self) -> Reason? {
   }
 
   if not valve.find_mark(@ports()) { return :valve_fault }
-  var bad_laps = 0
+  var bad_laps = 0, laps_in_run = 0
   while not @ledger.is_complete() {
+    // Each lap keeps something, or starts a run, or follows the end of one, or uses up some of one.
+    decreases (
+      @ledger.work_left(),
+      max_wasted_runs - @wasted_runs,
+      if @is_launched { 1 } else { 0 },
+      max_laps_in_run - laps_in_run,
+    )
+
     spec work_done = (old @ledger).work_left() - @ledger.work_left()
 
     invariant identical(@settings, old @settings) and @tally.runs == Rig.launch.calls.size
@@ -134,8 +146,11 @@ fn Scanner.take_laps(edit self) -> Reason? {
       Rig.return_carriage()
       @is_launched = false
       @fresh_zero = none
+      laps_in_run = 0
     }
 
+    if laps_in_run >= max_laps_in_run { rig.run_never_ended() }
+    laps_in_run += 1
     @take_lap() catch MisplacedMark(_) {
       @tally.misplaced_marks += 1
       @tally.discarded_visits += @unconfirmed_visits

@@ -5,6 +5,8 @@ import ./settling { Curve, Tolerance, Verdict }
 // The zero can't be read during a visit, and drift spoils a fit that's any longer.
 pub const max_dwell = 60s
 
+const max_samples_in_run = rig.max_run_time / rig.sample_time
+
 const zero_errors_per_tolerance = 10.0
 
 // What the sensor shows, in Pa, when it should show nothing.
@@ -22,7 +24,12 @@ pub data Visit {
 }
 
 pub fn wait_while_accelerating() {
-  while Rig.motion() is :accelerating { Rig.wait(rig.sample_time) }
+  for _ in 0..max_samples_in_run {
+    if Rig.motion() is not :accelerating { return }
+    Rig.wait(rig.sample_time)
+  }
+
+  rig.run_never_ended()
 }
 
 // Follows the hole that the valve is at, for as long as the carriage holds its speed.
@@ -64,10 +71,12 @@ pub fn read_zero(tolerance: Tolerance) -> Zero {
   samples = (zero_errors_per_tolerance * rig.sensor_noise / tolerance).powi(2).ceil().to_int()
     else panic("a tolerance isn't 0")
   vent()
-  loop {
+  for _ in 0..max_samples_in_run {
     wait_while_accelerating()
     if average(samples) is some(zero) { return zero }
   }
+
+  rig.run_never_ended()
 }
 
 // Returns none if the carriage accelerates before it's done.

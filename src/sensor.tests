@@ -44,3 +44,12 @@ test "the drift is a straight line through two zeros" {
     == [4.0, 5.0, 7.0]
   expect drift_at(100s, opening, Zero { time: 200s, level: 6.0 }, 2.0) is none
 }
+
+test "the slowest carriage is waited for until it's at speed" {
+  tow = Tow { length: 2000.0, speed: 4.47, acceleration: 0.01 }
+  with Rig = Tank.new(clear_tubes([700.0]), tow, Faults {}, 1) {
+    Rig.launch()
+    wait_while_accelerating()
+    expect Rig.motion() == :steady and Rig.now() == 447s
+  }
+}
