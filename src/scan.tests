@@ -62,6 +62,7 @@ test "a long run goes back to the zero port" {
   zeros = found.tally.zeros
   expect zeros.size >= 4
   for index in 1..zeros.size { expect zeros[index].time - zeros[index - 1].time < 20s }
+  for index in 1..zeros.size - 1 { expect zeros[index].time - zeros[index - 1].time > 15s }
 }
 
 test "a slip at any step is caught, and no hole gets another's pressure" {
@@ -374,4 +375,23 @@ test "a survey that keeps something from each run can take any number of them" {
   found = simulate_survey(clear_tubes(truths, 5.0), short_tow)
   expect found.tally.runs == 12
   expect found.marks(truths).words().all(mark => mark == "run_too_short")
+}
+
+test "a tube that runs out of time says which limit it met, and is suspected only if it's pinched" {
+  (tow, time_constant, reason) =
+    each((short_tow, 1.0, "run_too_short"), (Tow { length: 400.0 }, 45.0, "dwell_too_long"))
+  (percent, suspicion) = each((0.0, ""), (55.0, "?"))
+  var list = clear_tubes([5000.0], time_constant)
+  list.truths[0].blocked_percent = percent
+  expect simulate_survey(list, tow).marks([5000.0]) == "{reason}{suspicion}"
+}
+
+test "a second look moves the sensor through the quickest and the slowest of clear tubes" {
+  // The second hole is still at first, and then as near to the zero port's pressure as it can be.
+  truths = List.filled(2, each(-250.0, -125.0, 125.0, 235.0, 250.0))
+  var list = clear_tubes(truths, 0.00001)
+  list.tubes[1].time_constant = each(0.00001, 28.0)
+  faults = Faults { drift: each(-500.0, 500.0) }
+  found = simulate_survey(list, Tow { length: 400.0 }, faults, Settings { tolerance: 0.5 })
+  expect found.marks(truths, 0.5) is "ok ok" | "ok dwell_too_long"
 }

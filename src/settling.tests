@@ -105,3 +105,18 @@ test "noise just after a small step isn't taken for a lag in a tube that has non
   ending = trial.run(seed)
   expect ending.verdict is :still(_) | :settled(_) and not ending.looks_slow
 }
+
+test "a tube is suspected from twice as slow as it should be, and given up from ten times" {
+  (slowness, looks_slow, is_given_up) =
+    each((1.98, false, false), (2.2, true, false), (9.9, true, false), (11.0, true, true))
+  trial = Trial { to: 2000.0, time_constant: 0.02 * slowness, expected_time_constant: 0.02 }
+  for seed in 0..50 {
+    ending = trial.run(seed)
+    expect ending.looks_slow == looks_slow and (ending.verdict is :too_slow) == is_given_up
+  }
+}
+
+test "a reading is called still only after twice the time constant that its tube should have" {
+  ending = (Trial { to: 0.0, expected_time_constant: 1.0 }).run()
+  expect ending.verdict is :still(_) and 1.99 < ending.seconds < 2.1
+}
