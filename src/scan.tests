@@ -1,3 +1,4 @@
+import random
 import ./helpers { clear_tubes }
 import ./simulator { Faults, Tank }
 import ./tow { Tow }
@@ -394,4 +395,34 @@ test "a second look moves the sensor through the quickest and the slowest of cle
   faults = Faults { drift: each(-500.0, 500.0) }
   found = simulate_survey(list, Tow { length: 400.0 }, faults, Settings { tolerance: 0.5 })
   expect found.marks(truths, 0.5) is "ok ok" | "ok dwell_too_long"
+}
+
+// Each power of ten in the range is as likely as any other.
+fn any_size(edit rng: random.Rng, low: F64, high: F64) -> F64 {
+  low * (high / low).pow(rng.float())
+}
+
+test "no survey misleads, at any tolerance and with tubes of any size" (seed: u32) {
+  var rng = random.new(seed), truths = List<F64>()
+  for _ in 0..6 {
+    near = if rng.below(2) == 0 { truths.last() else 0.0 } else { 4000.0 * rng.float() - 2000.0 }
+    truths.push(near + any_size(edit rng, 1.0, 300.0) * F64(2 * rng.below(2) - 1))
+  }
+
+  var list = clear_tubes(truths)
+  for hole in 0..truths.size {
+    list.tubes[hole].time_constant = any_size(edit rng, 0.00001, 0.3)
+    list.truths[hole].blocked_percent = [0.0, 0.0, 100.0, 100.0 * rng.float()][rng.below(4)]
+  }
+
+  tolerance: Tolerance = each(0.5, any_size(edit rng, 0.5, 99.0), 100.0)
+  tow = Tow { length: 8.0 + any_size(edit rng, 12.0, 100.0) }
+  faults = Faults { drift: 1000.0 * rng.float() - 500.0, missed_steps: [1 + rng.below(40)] }
+  found = simulate_survey(list, tow, faults, Settings { tolerance }, seed)
+  for hole, mark in found.marks(truths, tolerance).words().list() {
+    percent = list.truths[hole].blocked_percent
+    expect not mark.starts_with("WRONG")
+    if percent == 0.0 { expect mark == "ok" }
+    if percent == 100.0 { expect mark == "no_response?" }
+  }
 }

@@ -11,14 +11,14 @@ tubes() {
   }'
 }
 
-# Checks that the report has each hole once, in order: within 2 Pa, or else sealed and suspected.
+# Checks that the report has each hole once, in order: within $1 Pa, or else sealed and suspected.
 check_report() {
-  awk '
+  awk -v tolerance="$1" '
     NR == FNR { if (FNR > 1) { split($0, cell, ","); truth[++count] = cell[4] }; next }
     /^p[0-9]/ {
       if ($1 != "p" ++seen) bad = bad "\n" $0
       else if (seen % 16 == 0) { if ($2 != "-") bad = bad "\n" $0 }
-      else if ($2 == "-" || ($2 - truth[seen]) ^ 2 > 4) bad = bad "\n" $0
+      else if ($2 == "-" || ($2 - truth[seen]) ^ 2 > tolerance ^ 2) bad = bad "\n" $0
     }
     /^  p[0-9]/ { if ($1 != "p" 16 * ++suspects ":") bad = bad "\n" $0 }
     END {
@@ -28,11 +28,20 @@ check_report() {
     }' tubes.csv report
 }
 
+# Surveys $count tubes through one slip, expecting a tolerance of $1. The rest are options.
+survey() {
+  tolerance=$1
+  shift
+  code=0
+  "$PROGRAM" tubes.csv --run-length 30 --sim-miss-step $((count + 20)) "$@" > report || code=$?
+  [ "$code" = 1 ]
+  check_report "$tolerance"
+  grep -q 'The index mark was misplaced 1 time' report
+}
+
 for count in 48 2000; do
   tubes "$count" > tubes.csv
-  code=0
-  "$PROGRAM" tubes.csv --run-length 30 --sim-miss-step $((count + 20)) > report || code=$?
-  [ "$code" = 1 ]
-  check_report
-  grep -q 'The index mark was misplaced 1 time' report
+  survey 2
+  survey 0.5 --tolerance 0.5 --sim-drift 500
+  survey 25 --tolerance 25 --sim-drift -500
 done
