@@ -210,8 +210,29 @@ test "any hull is surveyed truly, through slips and drift" (
     doubled_steps: if doubles { steps } else { [] },
   }
 
-  found = simulate_survey(list, Tow { length: 16.0 }, faults, seed: seed)
-  expect found.marks(truths) == holes.map(((_, _, condition)) => condition.mark).join(" ")
+  (found, showed_mark) = with Rig = Tank.new(list, Tow { length: 16.0 }, faults, seed) {
+    (survey(list.tubes, usual), Rig.step.calls.map(call => call.result == true))
+  }
+
+  // The mark can't show a turn in which every step is doubled. See NOTES.md.
+  ports = rig.first_hole_port + holes.size
+  for index, showed in showed_mark {
+    doubled = List.filled_by(ports, later => faults.doubled_steps.has(index + 2 + later))
+    if showed and ports % 2 == 1 and not doubled.has(false) { return }
+  }
+
+  // Three doubled steps can hide the mark for three turns, which ends the survey.
+  lost_the_mark = showed_mark.size >= 3 * ports and not showed_mark.last_items(3 * ports).has(true)
+  for hole, mark in found.marks(truths).words().list() {
+    expect mark == holes[hole].2.mark or (lost_the_mark and mark == "valve_fault")
+  }
+}
+
+test "a valve that jumps the mark three times running has failed, but keeps what was confirmed" {
+  truths = [0.0, 0.0, 0.0]
+  faults = Faults { doubled_steps: [16, 24, 28, 32] }
+  found = simulate_survey(clear_tubes(truths, 0.05), Tow { length: 16.0 }, faults)
+  expect found.marks(truths) == "ok valve_fault valve_fault"
 }
 
 test "a pressure isn't printed if its zeros are too far apart to follow the drift" {
