@@ -28,6 +28,15 @@ fn rows(tubes: [Tube], outcomes: [Outcome]) -> List<List<Text>> {
     result[hole].size > 0 and result[hole][0] == tubes[hole].hole
   }
 
+  // A row has its own hole's pressure, or else no number and the reason why.
+  claim every hole in 0..tubes.size {
+    result[hole].size == 6 and match outcomes[hole].finding {
+      :measured(found) => result[hole][1] == pascals(found.pressure)
+      :missed(reason) =>
+        result[hole][1] == "-" and result[hole][5] == "not measured: {reason.explanation}"
+    }
+  }
+
   List.filled_by(tubes.size, hole => row(tubes[hole], outcomes[hole]))
 }
 

@@ -346,6 +346,11 @@ fn Stop.entry(self, opening: Zero, closing: Zero, run: Size, tolerance: Toleranc
     @visit.ending is :decided(:settled(_))
   }
 
+  // An open tube can look still once, so it takes two such visits to call a tube sealed.
+  claim if result is some(:done(outcome)) and outcome.finding is :missed(:no_response) {
+    @is_second_look and @visit.ending is :decided(:still(_))
+  }
+
   match @visit.ending {
     :decided(:settled(found)) => {
       drift = sensor.drift_at(@visit.start + found.drift_delay, opening, closing, tolerance)
