@@ -56,16 +56,20 @@ spec fn is_from_a_visit(entry: Entry) -> Bool {
   not (entry is :done(outcome) and outcome.finding is :missed(:out_of_runs | :valve_fault))
 }
 
+spec fn failed_laps() -> Int { Scanner.take_lap.calls.count(call => call.result is none) }
+
 data Stop { hole: Size, visit: Visit, had_whole_run: Bool, is_second_look: Bool }
 
 pub fn survey(tubes: [Tube], settings: Settings) -> Survey {
   claim terminates
   claim result.outcomes.size == tubes.size
+  claim last Ledger.outcomes returned outcomes and identical(result.outcomes, outcomes)
   claim never uses Ledger.record except [Scanner.take_lap]
 
   // A hole costs two runs at most, and a misplaced mark one. However the valve behaves, the runs
   // have a limit.
   claim result.tally.runs == Rig.launch.calls.size
+  claim result.tally.misplaced_marks == failed_laps()
   claim result.tally.runs <= 2 * tubes.size + result.tally.misplaced_marks
   claim result.tally.runs <= 20 * tubes.size
   claim if settings.max_runs is some(limit) { result.tally.runs <= max(limit, 1) }
@@ -106,11 +110,12 @@ fn Scanner.ports(self) -> Size { rig.first_hole_port + @tubes.size }
 fn Scanner.take_laps(edit self) -> Reason? {
   proved require not @is_launched and @wasted_runs == 0 and @tally.runs == 0
   claim @tally.runs == Rig.launch.calls.size
+  claim @tally.misplaced_marks == old @tally.misplaced_marks + failed_laps()
   claim @tally.runs <= (old @ledger).work_left() + @tally.misplaced_marks
   claim @tally.runs <= max_wasted_runs * (old @ledger).work_left()
   claim if old @settings.max_runs is some(limit) { @tally.runs <= max(limit, 1) }
   claim match result {
-    none => @ledger.is_complete()
+    none => @ledger.entries.all(entry => entry is :done(_))
     some(:out_of_runs) => old @settings.max_runs is some(limit) and @tally.runs >= limit
     some(:valve_fault) => @tally.misplaced_marks >= 5 or valve.find_mark returned false
     else => false
@@ -130,6 +135,7 @@ fn Scanner.take_laps(edit self) -> Reason? {
     spec work_done = (old @ledger).work_left() - @ledger.work_left()
 
     invariant identical(@settings, old @settings) and @tally.runs == Rig.launch.calls.size
+    invariant @tally.misplaced_marks == old @tally.misplaced_marks + failed_laps()
     invariant 0 <= bad_laps < max_bad_laps and bad_laps <= @tally.misplaced_marks
     invariant @wasted_runs <= @tally.misplaced_marks
     invariant @wasted_runs + (if @is_launched { 0 } else { 1 }) <= max_wasted_runs
