@@ -447,3 +447,11 @@ test "no survey misleads, at any tolerance and with tubes of any size" (seed: u3
     if percent == 100.0 { expect mark == "no_response?" }
   }
 }
+
+test "a slow tube with a small step is within the tolerance, though the drift bends its curve" {
+  (time_constant, pressure, tolerance) = each((25.0, 130.0, Tolerance(3.0)), (18.0, 90.0, 3.0))
+  list = clear_tubes([pressure], time_constant)
+  settings = Settings { tolerance }
+  found = simulate_survey(list, long_tow, Faults { drift: 500.0 }, settings, each(0..60))
+  expect found.marks([pressure], tolerance) is "ok" | "dwell_too_long"
+}
