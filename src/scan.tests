@@ -455,3 +455,16 @@ test "a slow tube with a small step is within the tolerance, though the drift be
   found = simulate_survey(list, long_tow, Faults { drift: 500.0 }, settings, each(0..60))
   expect found.marks([pressure], tolerance) is "ok" | "dwell_too_long"
 }
+
+// Noise can hide an error of half the tolerance, so this sensor has just enough to blur its counts.
+// What's left is the drift, which NOTES.md allows a quarter of the tolerance.
+test "the drift takes only its share of the tolerance, whatever the tube and the step" {
+  time_constant = each(0.01, 0.3, 2.0, 5.0, 8.0, 12.0, 18.0, 25.0)
+  tolerance: Tolerance = each(0.5, 1.0, 1.5, 3.0, 10.0)
+  pressure = each(-1.0, 1.0) * (20.0 + 4.0 * time_constant) * each(1.0, 1.5, 3.0, 50.0)
+  faults = Faults { drift: 500.0, noise: 0.15 }
+  list = clear_tubes([pressure], time_constant)
+  found = simulate_survey(list, long_tow, faults, Settings { tolerance })
+  mark = found.marks([pressure], tolerance / 3.0)
+  expect mark == "ok" or (time_constant >= 2.0 and mark is "dwell_too_long" | "drift_unknown")
+}

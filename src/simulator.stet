@@ -14,6 +14,7 @@ const time_between_runs = 10m
 // What goes wrong. Steps are numbered from 1, over the whole survey.
 pub data Faults {
   drift: F64 = 0.0,  // how far the sensor's zero moves as it warms up, in Pa
+  noise: F64 = rig.sensor_noise,
   missed_steps: List<Int> = [],
   doubled_steps: List<Int> = [],
   jam_step: Int? = none,  // the valve never moves again from this step on
@@ -128,7 +129,7 @@ pub Tank is Rig {
     travel = @travel()
     drift = @faults.drift * (1.0 - (-@clock.float_seconds() / warm_up_time_constant).exp())
     jolt = 40.0 * travel.acceleration  // The diaphragm feels the carriage too.
-    pascals = @pressure + drift + jolt + rig.sensor_noise * @rng.normal()
+    pascals = @pressure + drift + jolt + @faults.noise * @rng.normal()
     @advance(rig.sample_time)
 
     // A real converter clips like this.
