@@ -358,7 +358,8 @@ fn Stop.entry(self, opening: Zero, closing: Zero, run: Size, tolerance: Toleranc
   }
 
   match @visit.ending {
-    :decided(:settled(found)) => {
+    :decided(:settled(curve)) => {
+      found = curve.reading(sensor.drift_rate(opening, closing))
       drift = sensor.drift_at(@visit.start + found.drift_delay, opening, closing, tolerance)
         else return @failed_for(:drift_unknown)
       measurement = Measurement {

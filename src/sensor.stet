@@ -97,14 +97,18 @@ fn average(samples: Int) -> Zero? {
   }
 }
 
+// How fast the sensor drifted between two zeros, in Pa/s.
+pub fn drift_rate(opening: Zero, closing: Zero) -> F64 {
+  require opening.time < closing.time
+
+  (closing.level - opening.level) / (closing.time - opening.time).float_seconds()
+}
+
 // The sensor's drift at a time between two zeros, or a little after them. Returns none if they're
 // so far off that the drift could have curved away from the line between them.
 pub fn drift_at(time: Duration, opening: Zero, closing: Zero, tolerance: Tolerance) -> F64? {
-  require opening.time < closing.time
-
   since = (time - opening.time).float_seconds()
   until = (closing.time - time).float_seconds()
   if rig.max_drift_curvature * (since * until).abs() / 2.0 > tolerance / 4.0 { return none }
-  share = since / (since + until)
-  opening.level + share * (closing.level - opening.level)
+  opening.level + since * drift_rate(opening, closing)
 }

@@ -11,7 +11,7 @@ test "a hole is measured at speed" with Rig = tank_with([700.0]) {
   launch_at_first_hole()
   wait_while_accelerating()
   visit = watch(0.1, 2.0)
-  expect visit.ending is :decided(:settled(found)) and found.level.is_near(700.0, 2.0)
+  expect visit.ending is :decided(:settled(curve)) and curve.reading(0.0).level.is_near(700.0, 2.0)
   expect visit.start == 4040ms and visit.dwell < 500ms
 }
 

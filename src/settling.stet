@@ -32,13 +32,13 @@ pub const hopeless_slowness = 10
 
 // Levels are in Pa, with the sensor's drift still in them.
 pub type Verdict =
-  | settled(Settled)
+  | settled(Curve)  // It has shown enough. Its `reading` says where it was heading.
   | still(F64)  // The reading stayed at this level. The tube is sealed, or the hole is at it too.
   | too_slow
   | over_range
   | began_at_limit  // It clipped, but that may be down to what the last hole left in the sensor.
 
-pub data Settled {
+pub data Reading {
   level: F64,
   drift_delay: Duration,  // the level has the drift as of this long after the first sample
   time_constant: F64,     // in seconds
@@ -110,15 +110,35 @@ fn Curve.judge(edit self) -> Verdict? {
     return if may_give_up { :still(last_bin) } else { none }
   }
 
-  found = fit.exponential(@bins[..@bin_count], rig.sensor_noise / F64(@bin_width).sqrt())
+  found = @fit(0.0)
   @looks_slow = @is_surely_slower(found, suspect_slowness)
   if @has_seen_the_bend(found) and found.level_error * level_errors_per_tolerance <= @tolerance {
-    drift_delay = @time_of_bin(found.level_index)
-    time_constant = -@bin_seconds() / found.ratio.ln()
-    return :settled(Settled { level: found.level, drift_delay, time_constant })
+    return :settled(self)
   }
 
   if may_give_up and @is_surely_slower(found, hopeless_slowness) { :too_slow } else { none }
+}
+
+// Fits a settled curve again, once it's known how many Pa the sensor drifted each second. The drift
+// has to come out of the points, since it can bend a slow curve that has a small step.
+pub fn Curve.reading(self, drift_rate: F64) -> Reading {
+  found = @fit(drift_rate)
+  drift_delay = @time_of_bin(found.level_index)
+  Reading {
+    level: found.level + drift_rate * drift_delay.float_seconds(),
+    drift_delay,
+    time_constant: -@bin_seconds() / found.ratio.ln(),
+  }
+}
+
+// Fits the bins as they would be if the drift had stopped at the first sample.
+fn Curve.fit(self, drift_rate: F64) -> Fit {
+  var points = @bins
+  for index in 0..@bin_count {
+    points[index] -= drift_rate * @time_of_bin(F64(index)).float_seconds()
+  }
+
+  fit.exponential(points[..@bin_count], rig.sensor_noise / F64(@bin_width).sqrt())
 }
 
 fn Curve.has_seen_the_bend(self, found: Fit) -> Bool {

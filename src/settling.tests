@@ -26,9 +26,9 @@ fn Trial.run(self, seed: Int = 1) -> Ending {
   panic("there was no verdict in a minute")
 }
 
-fn Ending.settled(self) -> Settled {
-  :settled(found) = @verdict else panic("the verdict is {@verdict}")
-  found
+fn Ending.settled(self) -> Reading {
+  :settled(curve) = @verdict else panic("it didn't settle")
+  curve.reading(0.0)
 }
 
 test "it moves on long before the reading itself is within the tolerance" {
