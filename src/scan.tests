@@ -468,3 +468,12 @@ test "the drift takes only its share of the tolerance, whatever the tube and the
   mark = found.marks([pressure], tolerance / 3.0)
   expect mark == "ok" or (time_constant >= 2.0 and mark is "dwell_too_long" | "drift_unknown")
 }
+
+test "a quick hole isn't given up because a slow one kept its lap from the zero port" {
+  truths = [900.0, -900.0]
+  var list = clear_tubes(truths)
+  list.tubes[1].time_constant = 45.0
+  tow = Tow { length: 400.0, acceleration: 0.15 }
+  found = simulate_survey(list, tow, settings: Settings { tolerance: 0.5 })
+  expect found.marks(truths, 0.5) == "ok dwell_too_long"
+}
