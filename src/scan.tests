@@ -477,3 +477,20 @@ test "a quick hole isn't given up because a slow one kept its lap from the zero 
   found = simulate_survey(list, tow, settings: Settings { tolerance: 0.5 })
   expect found.marks(truths, 0.5) == "ok dwell_too_long"
 }
+
+test "a hole that's measured on its own is measured whatever comes after it" {
+  ramp_seconds = each(4.0, 8.0, 11.0, 14.0)
+  steady_seconds = each(20.0, 45.0, 60.0, 100.0)
+  tow = Tow { length: 2.0 * (ramp_seconds + steady_seconds), acceleration: 2.0 / ramp_seconds }
+  settings = Settings { tolerance: each(0.5, 0.7), max_runs: 1 }
+  time_constant = each(0.05, 1.0, 3.0)
+  alone = simulate_survey(clear_tubes([900.0], time_constant), tow, settings: settings)
+  expect alone.is_all_ok([900.0], settings.tolerance)
+
+  // The scanner can't tell beforehand that a pinched tube will be slow.
+  truths = [900.0, -900.0, 300.0]
+  var list = clear_tubes(truths, time_constant)
+  (list.tubes[1].time_constant, list.truths[1].blocked_percent) = each((45.0, 0.0), (6.0, 60.0))
+  found = simulate_survey(list, tow, settings: settings)
+  expect found.marks(truths, settings.tolerance).starts_with("ok ")
+}
