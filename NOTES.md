@@ -31,7 +31,8 @@
 - Braking counts as accelerating. The zero may be read at rest, but a hole only at speed.
 - The zero is read at the start of each run and after each lap. A lap ends after the visit in which
   its zero turns 15 s old. A pressure is withheld if the drift could have curved by over a quarter
-  of the tolerance between its two zeros.
+  of the tolerance between its two zeros. A lap also ends if one more visit could do that to the
+  first hole of a run, which isn't tried again.
 - A hole is given up for lack of time only if it was the first of its run, or took a full minute.
 - Near the end of a run, a tube that should settle in time goes ahead of one that shouldn't.
 - A tube that's clearly over twice as slow as its size says is a suspected blockage, and is still

@@ -311,11 +311,27 @@ fn Scanner.visit_holes(edit self, edit turn: Turn, opening: Zero) -> List<Stop> 
     // A sensor that's over its range has to be vented, or it would clip at the next hole too.
     if stop.visit.ending is :interrupted | :decided(:over_range | :began_at_limit) { break }
     if Rig.now() - opening.time >= zero_interval { break }
+    if not @can_keep_waiting(stops[0], turn, opening) { break }
     pressure = stop.visit.last_level - opening.level
     hole = plan.next_hole(@ledger.entries, @tubes, hole, pressure, Rig.time_left()) else break
   }
 
   stops
+}
+
+// The hole that a run was launched for isn't tried again, so its lap goes on only if the longest of
+// visits would still leave the closing zero near enough to its reading.
+fn Scanner.can_keep_waiting(self, first: Stop, turn: Turn, opening: Zero) -> Bool {
+  if not first.had_whole_run { return true }
+  :decided(:settled(curve)) = first.visit.ending else return true
+  time = first.visit.start + curve.reading(0.0).drift_delay
+
+  // Braking takes as long as speeding up did.
+  braking = first.visit.start - opening.time
+  turning = rig.step_time * (turn.ports - turn.steps)
+  dwell = min(Rig.time_left(), sensor.max_dwell)
+  latest_zero = Rig.now() + turning + dwell + braking + sensor.max_zero_time
+  sensor.is_drift_known(time - opening.time, latest_zero - time, @settings.tolerance)
 }
 
 fn Scanner.stop_at(edit self, hole: Size) -> Stop {

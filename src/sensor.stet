@@ -9,6 +9,9 @@ const max_samples_in_run = rig.max_run_time / rig.sample_time
 
 const zero_errors_per_tolerance = 10.0
 
+// The most that reading the zero takes, apart from waiting while the carriage accelerates.
+pub const max_zero_time = 2s
+
 // What the sensor shows, in Pa, when it should show nothing.
 pub data Zero { time: Duration, level: F64 }
 
@@ -104,11 +107,17 @@ pub fn drift_rate(opening: Zero, closing: Zero) -> F64 {
   (closing.level - opening.level) / (closing.time - opening.time).float_seconds()
 }
 
+// Whether the drift has to be near the line through two zeros, at a time that's `since` after the
+// first and `until` before the second.
+pub fn is_drift_known(since: Duration, until: Duration, tolerance: Tolerance) -> Bool {
+  spread = (since.float_seconds() * until.float_seconds()).abs()
+  rig.max_drift_curvature * spread / 2.0 <= tolerance / 4.0
+}
+
 // The sensor's drift at a time between two zeros, or a little after them. Returns none if they're
 // so far off that the drift could have curved away from the line between them.
 pub fn drift_at(time: Duration, opening: Zero, closing: Zero, tolerance: Tolerance) -> F64? {
-  since = (time - opening.time).float_seconds()
-  until = (closing.time - time).float_seconds()
-  if rig.max_drift_curvature * (since * until).abs() / 2.0 > tolerance / 4.0 { return none }
-  opening.level + since * drift_rate(opening, closing)
+  since = time - opening.time
+  if not is_drift_known(since, closing.time - time, tolerance) { return none }
+  opening.level + since.float_seconds() * drift_rate(opening, closing)
 }
