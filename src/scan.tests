@@ -494,3 +494,20 @@ test "a hole that's measured on its own is measured whatever comes after it" {
   found = simulate_survey(list, tow, settings: settings)
   expect found.marks(truths, settings.tolerance).starts_with("ok ")
 }
+
+test "a new lap doesn't spend the rest of the run on a tube that the last one passed over" {
+  // The quick tubes need two laps, and there are 26 s at speed.
+  truths = staircase(22)
+  var list = clear_tubes(truths, 0.3)
+  list.tubes[1].time_constant = 20.0
+  found = simulate_survey(list, Tow { length: 60.0 }, settings: Settings { ..usual, max_runs: 1 })
+  expect found.measured_count() == 21
+}
+
+test "a second look goes ahead of a tube that wouldn't settle in the rest of the run" {
+  truths = [0.0, 700.0, -300.0]
+  var list = clear_tubes(truths)
+  list.tubes[2].time_constant = 20.0
+  found = simulate_survey(list, Tow { length: 30.0 }, settings: Settings { ..usual, max_runs: 1 })
+  expect found.marks(truths) == "ok ok out_of_runs"
+}
