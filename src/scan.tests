@@ -511,3 +511,20 @@ test "a second look goes ahead of a tube that wouldn't settle in the rest of the
   found = simulate_survey(list, Tow { length: 30.0 }, settings: Settings { ..usual, max_runs: 1 })
   expect found.marks(truths) == "ok ok out_of_runs"
 }
+
+test "tubes that are too slow for a run take no time from those that aren't" (seed: u32) {
+  // The run is launched for the first hole, which is quick. A minute is enough for two looks at
+  // every quick hole, and too little for one at a slow one.
+  var rng = random.new(seed), truths = List<F64>()
+  for _ in 0..2 + rng.below(20) { truths.push(500.0 * F64(rng.below(3) - 1)) }
+  var list = clear_tubes(truths, each(0.001, 0.4))
+  for hole in 1..truths.size {
+    if rng.below(4) == 0 { list.tubes[hole].time_constant = 45.0 }
+  }
+
+  settings = Settings { ..usual, max_runs: 1 }
+  found = simulate_survey(list, Tow { length: 128.0 }, settings: settings)
+  for hole, mark in found.marks(truths).words().list() {
+    expect mark == if list.tubes[hole].time_constant < 1.0 { "ok" } else { "out_of_runs" }
+  }
+}
