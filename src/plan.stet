@@ -19,12 +19,31 @@ pub fn can_learn(entry: Entry, pressure: F64) -> Bool {
   }
 }
 
-// A lap begins with the first hole that isn't done, since it can fill the sensor from either the
-// zero port or the reference port. So no hole waits for ever.
-pub fn first_hole(entries: [Entry]) -> Size? { entries.find_where(entry => entry is not :done(_)) }
+// Whether a tube that's this many steps away should settle before the carriage brakes.
+pub fn should_settle(tube: Tube, steps: Int, time_left: Duration) -> Bool {
+  (time_left - rig.step_time * steps).float_seconds() >= usual_dwell * tube.time_constant
+}
+
+// A lap can begin with any hole that isn't done, since it can fill the sensor from either the zero
+// port or the reference port. It's the first that should settle in time. If none should, or the run
+// hasn't begun, it's the first of all, so no hole waits for ever.
+pub fn first_hole(entries: [Entry], tubes: [Tube], time_left: Duration) -> Size? {
+  require entries.size == tubes.size
+  claim match result {
+    some(hole) => hole < entries.size and entries[hole] is not :done(_)
+    none => entries.all(entry => entry is :done(_))
+  }
+
+  for hole, entry in entries {
+    if entry is :done(_) { continue }
+    if should_settle(tubes[hole], rig.first_hole_port + hole, time_left) { return hole }
+  }
+
+  entries.find_where(entry => entry is not :done(_))
+}
 
 // Returns the nearest hole after `current` that should settle before the carriage brakes. If none
-// should, it returns the nearest of all, since the rest of the run has no better use.
+// should, it returns the nearest of all.
 pub fn next_hole(
   entries: [Entry],
   tubes: [Tube],
@@ -41,9 +60,8 @@ pub fn next_hole(
   for hole in current + 1..entries.size {
     if not can_learn(entries[hole], pressure) { continue }
     if nearest is none { nearest = hole }
-    seconds_there = (time_left - rig.step_time * (hole - current)).float_seconds()
-    if seconds_there <= 0.0 { break }
-    if seconds_there >= usual_dwell * tubes[hole].time_constant { return hole }
+    if time_left <= rig.step_time * (hole - current) { break }
+    if should_settle(tubes[hole], hole - current, time_left) { return hole }
   }
 
   nearest

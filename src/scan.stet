@@ -280,7 +280,8 @@ fn Scanner.visit_holes(edit self, edit turn: Turn, opening: Zero) -> List<Stop> 
     }
   }
 
-  var hole = plan.first_hole(@ledger.entries) else panic("a lap has a hole to visit")
+  var hole = plan.first_hole(@ledger.entries, @tubes, Rig.time_left())
+    else panic("a lap has a hole to visit")
   if not plan.can_learn(@ledger.entries[hole], 0.0) {
     turn.advance_to(rig.reference_port)
     sensor.vent()
@@ -314,6 +315,7 @@ fn Scanner.visit_holes(edit self, edit turn: Turn, opening: Zero) -> List<Stop> 
     if not @can_keep_waiting(stops[0], turn, opening) { break }
     pressure = stop.visit.last_level - opening.level
     hole = plan.next_hole(@ledger.entries, @tubes, hole, pressure, Rig.time_left()) else break
+    if @should_go_round(stops, stop.hole, hole) { break }
   }
 
   stops
@@ -332,6 +334,23 @@ fn Scanner.can_keep_waiting(self, first: Stop, turn: Turn, opening: Zero) -> Boo
   dwell = min(Rig.time_left(), sensor.max_dwell)
   latest_zero = Rig.now() + turning + dwell + braking + sensor.max_zero_time
   sensor.is_drift_known(time - opening.time, latest_zero - time, @settings.tolerance)
+}
+
+// Whether a second look, in the next lap, should settle in time although the `next` hole shouldn't.
+fn Scanner.should_go_round(self, stops: [Stop], current: Size, next: Size) -> Bool {
+  time_left = Rig.time_left()
+  if plan.should_settle(@tubes[next], next - current, time_left) { return false }
+  for hole, entry in @ledger.entries {
+    if not plan.should_settle(@tubes[hole], @ports() + hole - current, time_left) { continue }
+    needs_second_look = match stops.first_where(stop => stop.hole == hole) {
+      some(stop) => stop.visit.ending is :decided(:still(_)) and not stop.is_second_look
+      none => entry is :still_at(_)
+    }
+
+    if needs_second_look { return true }
+  }
+
+  false
 }
 
 fn Scanner.stop_at(edit self, hole: Size) -> Stop {
