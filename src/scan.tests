@@ -528,3 +528,13 @@ test "tubes that are too slow for a run take no time from those that aren't" (se
     expect mark == if list.tubes[hole].time_constant < 1.0 { "ok" } else { "out_of_runs" }
   }
 }
+
+test "a hole whose pressure was withheld isn't tried over and over while others wait" {
+  // At this tolerance, the slow tube's visit is too long to follow the drift through.
+  truths = staircase(12)
+  var list = clear_tubes(truths, 3.0)
+  list.tubes[1].time_constant = 20.0
+  settings = Settings { tolerance: 0.5, max_runs: 1 }
+  found = simulate_survey(list, Tow { length: 600.0 }, settings: settings)
+  expect found.marks(truths, 0.5) == "ok out_of_runs" + " ok".repeat(10)
+}
