@@ -538,3 +538,17 @@ test "a hole whose pressure was withheld isn't tried over and over while others 
   found = simulate_survey(list, Tow { length: 600.0 }, settings: settings)
   expect found.marks(truths, 0.5) == "ok out_of_runs" + " ok".repeat(10)
 }
+
+test "a run with time for two visits to each slow tube measures all the others" {
+  // Between them, the slow ones settle, are withheld for the drift, and run out of time.
+  truths = staircase(12)
+  var list = clear_tubes(truths, 3.0)
+  list.tubes[each(1, 2)].time_constant = each(12.0, 20.0, 45.0)
+  list.tubes[each(3, 7)].time_constant = each(3.0, 17.0, 20.0)
+  settings = Settings { tolerance: 0.5, max_runs: 1 }
+  found = simulate_survey(list, Tow { length: 800.0 }, settings: settings)
+  for hole, mark in found.marks(truths, 0.5).words().list() {
+    is_slow = list.tubes[hole].time_constant > 3.0
+    expect mark == "ok" or (is_slow and mark is "out_of_runs" | "dwell_too_long")
+  }
+}
