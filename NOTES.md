@@ -34,7 +34,8 @@
   of the tolerance between its two zeros. A lap also ends if one more visit could do that to the
   first hole of a run, which isn't tried again.
 - A hole is given up for lack of time only if it was the first of its run, or took a full minute.
-- Near the end of a run, a tube that should settle in time goes ahead of one that shouldn't.
+- Near the end of a run, a tube that should settle in time goes ahead of one that shouldn't. A hole
+  that began a lap and had its pressure withheld waits for the holes after it.
 - A tube that's clearly over twice as slow as its size says is a suspected blockage, and is still
   measured if it settles. One that's clearly over ten times as slow is given up. A partial blockage
   can go unnoticed in a tube so quick that it settles within a few samples anyway, and a lag

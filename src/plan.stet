@@ -25,17 +25,17 @@ pub fn should_settle(tube: Tube, steps: Int, time_left: Duration) -> Bool {
 }
 
 // A lap can begin with any hole that isn't done, since it can fill the sensor from either the zero
-// port or the reference port. It's the first that should settle in time. If none should, or the run
-// hasn't begun, it's the first of all, so no hole waits for ever.
-pub fn first_hole(entries: [Entry], tubes: [Tube], time_left: Duration) -> Size? {
+// port or the reference port. It's the first from `from` on that should settle in time. If none
+// should, or the run hasn't begun, it's the first of all, so no hole waits for ever.
+pub fn first_hole(entries: [Entry], tubes: [Tube], from: Size, time_left: Duration) -> Size? {
   require entries.size == tubes.size
   claim match result {
     some(hole) => hole < entries.size and entries[hole] is not :done(_)
     none => entries.all(entry => entry is :done(_))
   }
 
-  for hole, entry in entries {
-    if entry is :done(_) { continue }
+  for hole in from..entries.size {
+    if entries[hole] is :done(_) { continue }
     if should_settle(tubes[hole], rig.first_hole_port + hole, time_left) { return hole }
   }
 

@@ -45,6 +45,7 @@ type Scanner {
   tally: Tally = Tally {},
   is_launched: Bool = false,
   fresh_zero: Zero? = none,  // one that has just closed a lap, and can open the next
+  first_to_try: Size = 0,    // just past the last hole that began a lap of this run in vain
   unconfirmed_visits: Size = 0,
   wasted_runs: Size = 0,  // how many have begun since an entry was last recorded
 }
@@ -152,6 +153,7 @@ fn Scanner.take_laps(edit self) -> Reason? {
       Rig.return_carriage()
       @is_launched = false
       @fresh_zero = none
+      @first_to_try = 0
       laps_in_run = 0
     }
 
@@ -248,7 +250,11 @@ fn Scanner.take_lap(edit self) {
     invariant @wasted_runs
       == if @ledger.work_left() < (old @ledger).work_left() { 0 } else { wasted_runs }
 
-    entry = stop.entry(opening, closing, @tally.runs, @settings.tolerance) else continue
+    entry = stop.entry(opening, closing, @tally.runs, @settings.tolerance) else {
+      if index == 0 { @first_to_try = stop.hole + 1 }
+      continue
+    }
+
     @ledger.record(stop.hole, entry)
     @wasted_runs = 0
   }
@@ -280,7 +286,7 @@ fn Scanner.visit_holes(edit self, edit turn: Turn, opening: Zero) -> List<Stop> 
     }
   }
 
-  var hole = plan.first_hole(@ledger.entries, @tubes, Rig.time_left())
+  var hole = plan.first_hole(@ledger.entries, @tubes, @first_to_try, Rig.time_left())
     else panic("a lap has a hole to visit")
   if not plan.can_learn(@ledger.entries[hole], 0.0) {
     turn.advance_to(rig.reference_port)
