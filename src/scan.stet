@@ -385,15 +385,20 @@ fn Scanner.launch(edit self) {
 fn Stop.entry(self, opening: Zero, closing: Zero, run: Size, tolerance: Tolerance) -> Entry? {
   claim if @visit.ending is :interrupted and not @had_whole_run { result is none }
   claim if @had_whole_run { result is not none }
+  claim if result is some(:done(outcome)) and outcome.finding is :missed(reason) {
+    @had_whole_run or reason is not :run_too_short | :drift_unknown
+  }
+
   claim if result is some(entry) {
     is_from_a_visit(entry) and looks_left(entry) < if @is_second_look { 1 } else { 2 }
   }
 
   claim if result is some(:done(outcome)) and outcome.finding is :measured(_) {
-    @visit.ending is :decided(:settled(_))
+    @visit.ending is :decided(:settled(_)) and sensor.drift_at returned some(_)
   }
 
   // An open tube can look still once, so it takes two such visits to call a tube sealed.
+  claim if result is some(:still_at(_)) { @visit.ending is :decided(:still(_)) }
   claim if result is some(:done(outcome)) and outcome.finding is :missed(:no_response) {
     @is_second_look and @visit.ending is :decided(:still(_))
   }
