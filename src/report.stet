@@ -7,6 +7,7 @@ import ./tubes { Tube }
 
 pub fn text(tubes: [Tube], survey: Survey) -> Text {
   require survey.outcomes.size == tubes.size
+  claim result.ends_with(blockages(tubes, survey.outcomes))
 
   header: List<Text> = ["hole", "pressure Pa", "lag s", "dwell s", "run", "note"]
   table = unicode.format_table([header] + rows(tubes, survey.outcomes), [
@@ -77,6 +78,13 @@ fn slips(tally: Tally) -> Text {
 }
 
 fn blockages(tubes: [Tube], outcomes: [Outcome]) -> Text {
+  require outcomes.size == tubes.size
+
+  // The all-clear has to be earned by every hole.
+  claim (result == "No blockages are suspected.\n") == every outcome in outcomes {
+    outcome.finding is :measured(_) and not outcome.suspects_blockage
+  }
+
   var lines = ""
   for hole, outcome in outcomes {
     if not outcome.suspects_blockage { continue }

@@ -1,4 +1,4 @@
-import ./ledger { Measurement }
+import ./ledger { Measurement, Reason }
 import ./sensor { Zero }
 
 fn measured(pressure: F64, time_constant: F64, suspects_blockage: Bool = false) -> Outcome {
@@ -42,4 +42,52 @@ test "the report has every hole, and then what the designer should know" {
       stern: over 2 times as slow as it should be
 
     """
+}
+
+// The holes that a report lists as suspected, and those that it lists as not checked.
+fn named_below_table(report: Str) -> (List<Text>, List<Text>) {
+  var suspected = List<Text>(), unchecked = List<Text>()
+  for line in report.lines() {
+    if line.strip_prefix("  ") is some(suspect) { suspected.push(suspect.cut(':').0) }
+    if line.strip_prefix("Not checked for blockages: ") is some(names) {
+      for name in names.split_text(", ") { unchecked.push(name) }
+    }
+  }
+
+  (suspected, unchecked)
+}
+
+fn each_outcome() -> Outcome {
+  suspects_blockage = each(false, true)
+  if each(false, true) { return measured(100.0, 0.3, suspects_blockage) }
+  Outcome { finding: :missed(each(Reason.all)), suspects_blockage }
+}
+
+test "however a survey ends, a tube is cleared, suspected or named as not checked" {
+  tubes = ["stem", "bilge", "keel"].first_items(each(1..=3))
+    .map(hole => Tube { hole, time_constant: 0.1 })
+
+  outcomes = tubes.map(_ => each_outcome())
+  report = text(tubes, Survey { outcomes, tally: Tally {} })
+  (suspected, unchecked) = named_below_table(report)
+  var cleared = 0
+  for hole, outcome in outcomes {
+    name = tubes[hole].hole
+    mentions = (suspected.count(other => other == name), unchecked.count(other => other == name))
+    match (outcome.finding, outcome.suspects_blockage) {
+      (_, true) => expect mentions == (1, 0)
+      (:missed(_), false) => expect mentions == (0, 1)
+      (:measured(_), false) => {
+        expect mentions == (0, 0)
+        cleared += 1
+      }
+    }
+  }
+
+  expect report.contains("No blockages are suspected") == (cleared == tubes.size)
+  expect report.contains("Suspected blockages") == not suspected.is_empty()
+
+  // Those that weren't checked come last, in the file's order.
+  expect unchecked == tubes.map(tube => tube.hole).filter(name => unchecked.has(name))
+  expect report.ends_with("blockages: {unchecked.join(", ")}\n") == not unchecked.is_empty()
 }
