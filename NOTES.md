@@ -18,8 +18,6 @@
   launch, so its first hole can then be given up because "the zero couldn't be read near enough in
   time", even if the run has room for another try. Reading that zero at speed would avoid it, but
   would take time out of every short run.
-- **Should the report say which tubes weren't checked for blockages?** "No blockages are suspected"
-  is printed even if some tubes were never reached, or the runs were too short to tell.
 
 ## Rules that must always hold
 1. Every hole is reported exactly once, as measured or with a reason it wasn't.
@@ -30,6 +28,9 @@
 5. A blocked tube never passes off the last hole's pressure as its own, and a clear tube isn't
    called blocked.
 6. A hole that the end of a run cuts short is carried into the next run.
+7. The report never says that no blockages are suspected unless every hole was measured.
+8. Each hole that wasn't measured is named exactly once below the table: as a suspected blockage, or
+   as not checked. No measured hole is named as not checked.
 
 ## Other rules
 - The valve has the zero port, the reference port, and one port for each hole. It turns one way, at

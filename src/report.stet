@@ -85,6 +85,13 @@ fn blockages(tubes: [Tube], outcomes: [Outcome]) -> Text {
     outcome.finding is :measured(_) and not outcome.suspects_blockage
   }
 
+  warnings = suspects(tubes, outcomes) + not_checked(tubes, outcomes)
+  if warnings.is_empty() { "No blockages are suspected.\n" } else { warnings }
+}
+
+fn suspects(tubes: [Tube], outcomes: [Outcome]) -> Text {
+  claim result.is_empty() == every outcome in outcomes { not outcome.suspects_blockage }
+
   var lines = ""
   for hole, outcome in outcomes {
     if not outcome.suspects_blockage { continue }
@@ -100,5 +107,19 @@ fn blockages(tubes: [Tube], outcomes: [Outcome]) -> Text {
     lines.add("  {tubes[hole].hole}: {evidence}\n")
   }
 
-  if lines.is_empty() { "No blockages are suspected.\n" } else { "Suspected blockages:\n{lines}" }
+  if lines.is_empty() { "" } else { "Suspected blockages:\n{lines}" }
+}
+
+fn not_checked(tubes: [Tube], outcomes: [Outcome]) -> Text {
+  claim result.is_empty()
+    == every outcome in outcomes { outcome.finding is :measured(_) or outcome.suspects_blockage }
+
+  var names = List<Str>()
+  for hole, outcome in outcomes {
+    if outcome.finding is :missed(_) and not outcome.suspects_blockage {
+      names.push(tubes[hole].hole)
+    }
+  }
+
+  if names.is_empty() { "" } else { "Not checked for blockages: {names.join(", ")}\n" }
 }

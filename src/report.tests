@@ -40,6 +40,7 @@ test "the report has every hole, and then what the designer should know" {
       bilge: no response, so it may be sealed
       skeg: over 10 times as slow as it should be
       stern: over 2 times as slow as it should be
+    Not checked for blockages: rudder
 
     """
 }

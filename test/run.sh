@@ -39,9 +39,19 @@ survey() {
   grep -q 'The index mark was misplaced 1 time' report
 }
 
+# Stops after one run, and expects the last line to name each hole that's left and isn't suspected.
+survey_one_run() {
+  code=0
+  "$PROGRAM" tubes.csv --run-length 30 --max-runs 1 > report || code=$?
+  [ "$code" = 1 ]
+  left=$(awk '/no runs were left$/ { printf "%s%s", count++ ? ", " : "", $1 }' report)
+  [ "$(tail -n 1 report)" = "Not checked for blockages: $left" ]
+}
+
 for count in 48 2000; do
   tubes "$count" > tubes.csv
   survey 2
   survey 0.5 --tolerance 0.5 --sim-drift 500
   survey 25 --tolerance 25 --sim-drift -500
+  survey_one_run
 done
