@@ -219,3 +219,20 @@ test "a sealed tube that's suspected isn't also named as not checked" with scena
 
     """)
 }
+
+test "a pinched tube is suspected though its hole is beyond the sensor's range" with scenarios {
+  rows = "stem,3,0.8,12000,55\nbulb,3,0.8,11000,\nskeg,3,0.8,900,\n"
+  expect_report(rows, "--run-length 80 --speed 5", 1, """
+    hole  pressure Pa  lag s  dwell s  run  note
+    stem            -      -        -    -  not measured: beyond the sensor's range
+    bulb            -      -        -    -  not measured: beyond the sensor's range
+    skeg        900.0  0.098     0.29    1
+
+    Measured 1 of 3 holes in 1 run.
+    The zero was read 4 times, and drifted 0.6 Pa.
+    Suspected blockages:
+      stem: over 2 times as slow as it should be
+    Not checked for blockages: bulb
+
+    """)
+}

@@ -397,6 +397,13 @@ fn Stop.entry(self, opening: Zero, closing: Zero, run: Size, tolerance: Toleranc
     @visit.ending is :decided(:settled(_)) and sensor.drift_at returned some(_)
   }
 
+  // A tube that looked slow is suspected, whether or not its hole was measured. The only other
+  // suspects are those that were given up as blocked.
+  claim if result is some(:done(outcome)) {
+    outcome.suspects_blockage
+      == (@visit.looks_slow or outcome.finding is :missed(:no_response | :too_slow))
+  }
+
   // An open tube can look still once, so it takes two such visits to call a tube sealed.
   claim if result is some(:still_at(_)) { @visit.ending is :decided(:still(_)) }
   claim if result is some(:done(outcome)) and outcome.finding is :missed(:no_response) {
