@@ -1,23 +1,7 @@
 # Notes
 
 ## Open questions
-- **Can the real valve both miss a step and take an extra one?** If it does both within one turn,
-  the index mark comes round on time, and the holes between the two slips get a neighbor's pressure.
-  The same goes for a valve with an odd number of ports that moves two at every step of a turn: it
-  jumps the mark once, and lands on it on time. One mark can't show either, so such a valve needs an
-  encoder, though a spare port that makes the number even would expose the second kind. Any other
-  slips in one direction are caught.
-- **May the valve have a reference port?** The spec names only a zero port. But a sealed tube reads
-  just like an open one whose hole is at the pressure already in the sensor, and near 0 Pa the zero
-  port can't tell them apart. So port 1 is taken to have a steady 500 Pa or so.
-- **Does a tolerance near 0.5 Pa have to be met while the sensor drifts fast?** Drift counts as
-  scatter when deciding to move on. At 0.4 Pa/s and that tolerance, a clear tube that lags by a
-  second or more can be given up as "didn't settle in a minute". Predicting the drift from earlier
-  zeros should save most of those.
-- **Can the carriage take minutes to reach its speed?** A run's first zero is read before the
-  launch, so its first hole can then be given up because "the zero couldn't be read near enough in
-  time", even if the run has room for another try. Reading that zero at speed would avoid it, but
-  would take time out of every short run.
+None.
 
 ## Rules that must always hold
 1. Every hole is reported exactly once, as measured or with a reason it wasn't.
@@ -33,8 +17,8 @@
    as not checked. No measured hole is named as not checked.
 
 ## Other rules
-- The valve has the zero port, the reference port, and one port for each hole. It turns one way, at
-  20 ms a step, and the sensor is shut off while it turns. The tubes are full of air.
+- The valve turns one way, at 20 ms a step, and the sensor is shut off while it turns. The tubes are
+  full of air.
 - The mark is checked at every step. The survey begins by turning the valve to it, and those steps
   count in `--sim-miss-step` and the like.
 - After five misplaced marks in a row, three turns with no mark, or ten runs in a row that misplaced
@@ -58,8 +42,6 @@
   reading clips is looked at again if the last hole had left the sensor within 50 Pa of its limit.
 - Runs are 10 simulated minutes apart, and there's no limit on them without `--max-runs`. A run
   that's too short to reach its speed is refused.
-- A carriage that's still moving after six hours is taken to be broken, and the program panics
-  rather than wait for ever. No run that's accepted is that long.
 - Numbers outside these ranges are refused: a run of 1 to 2,000 m, a speed of 0.1 to 25 m/s, an
   acceleration of 0.01 to 10 m/s², a tolerance of 0.5 to 100 Pa, a tube of 0.01 to 100 m with a bore
   of 0.1 to 10 mm, a true pressure within ±100,000 Pa, and a drift within ±500 Pa.

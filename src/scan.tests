@@ -214,7 +214,7 @@ test "any hull is surveyed truly, through slips and drift" (
     (survey(list.tubes, usual), Rig.step.calls.map(call => call.result == true))
   }
 
-  // The mark can't show a turn in which every step is doubled. See NOTES.md.
+  // The mark can't show a turn in which every step is doubled. See README.md.
   ports = rig.first_hole_port + holes.size
   for index, showed in showed_mark {
     doubled = List.filled_by(ports, later => faults.doubled_steps.has(index + 2 + later))

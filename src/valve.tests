@@ -42,7 +42,7 @@ test "the search takes three turns' steps at most" {
   }
 }
 
-test "the only turns that fool the mark are the two kinds that NOTES.md names" {
+test "the only turns that fool the mark are the two kinds that README.md names" {
   ports = each(3..=6)
 
   // The digits of this, in base 3, say how many ports the valve moves at each step.
