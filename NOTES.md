@@ -4,23 +4,30 @@
 None.
 
 ## Rules that must always hold
-1. Every hole is reported exactly once, as measured or with a reason it wasn't.
+1. Every hole is reported exactly once for each speed, as measured or with a reason it wasn't, and
+   the report and the CSV file agree.
 2. Readings taken while the carriage is accelerating are never used.
 3. If the index mark is misplaced, everything since the last good mark is measured again.
-4. A pressure that's printed is within the tolerance, though the scanner moved on early and the
+4. A pressure or coefficient that's given for a speed comes only from readings taken at that steady
+   speed. Before rounding it's within the tolerance, though the scanner moved on early and the
    sensor drifted.
 5. A blocked tube never passes off the last hole's pressure as its own, and a clear tube isn't
    called blocked.
 6. A hole that the end of a run cuts short is carried into the next run.
-7. The report never says that no blockages are suspected unless every hole was measured.
-8. Each hole that wasn't measured is named exactly once below the table: as a suspected blockage, or
-   as not checked. No measured hole is named as not checked.
+7. The report never says that no blockages are suspected unless every hole was measured at some
+   speed.
+8. Each hole that was measured at no speed is named exactly once in the part on blockages: as
+   suspected, or as not checked. No hole that was measured at any speed is named as not checked.
+9. A tube that's suspected at one speed stays suspected, whatever later speeds show.
+10. A tube that didn't respond or was far too slow is never visited again, and keeps that reason at
+    every later speed.
+11. A refusal comes before the first run, and creates or changes no file.
 
 ## Other rules
 - The valve turns one way, at 20 ms a step, and the sensor is shut off while it turns. The tubes are
   full of air.
-- The mark is checked at every step. The survey begins by turning the valve to it, and those steps
-  count in `--sim-miss-step` and the like.
+- The mark is checked at every step. The survey begins by turning the valve to it, once for the
+  whole series, and those steps count in `--sim-miss-step` and the like.
 - After five misplaced marks in a row, three turns with no mark, or ten runs in a row that misplaced
   marks left with nothing to keep, the survey stops, and the holes that are left are reported as
   "the valve failed".
@@ -41,7 +48,14 @@ None.
 - The sensor's range is ±8,192 Pa, with 1 Pa of noise, and a sample takes 2 ms. A hole whose
   reading clips is looked at again if the last hole had left the sensor within 50 Pa of its limit.
 - Runs are 10 simulated minutes apart, and there's no limit on them without `--max-runs`. A run
-  that's too short to reach its speed is refused.
+  that's too short to reach its speed is refused. When a speed is finished in mid-run, the carriage
+  goes on to the end, and the rest of that run isn't used.
+- Spaces around a speed in `--speeds` are ignored. The range of `sim_pressure_pa` applies at the
+  first speed only.
+- A coefficient is worked out from the pressure before that's rounded.
+- The CSV file is created, empty, before the first run, and stays empty if the program is stopped or
+  the file can't be written. Its lines end in LF, a reason has the report's words, and a hole's name
+  is written as it is, even if a spreadsheet would take it for a formula.
 - Numbers outside these ranges are refused: a run of 1 to 2,000 m, a speed of 0.1 to 25 m/s, an
   acceleration of 0.01 to 10 m/s², a tolerance of 0.5 to 100 Pa, a tube of 0.01 to 100 m with a bore
   of 0.1 to 10 mm, a true pressure within ±100,000 Pa, and a drift within ±500 Pa.
