@@ -66,7 +66,7 @@ fn main() -> u8 {
 
   settings = scan.Settings { tolerance: options.tolerance, max_runs: options.max_runs }
   survey = with Rig = Tank.new(list, tow, options.faults(), options.sim_seed) {
-    scan.survey(list.tubes, settings)
+    scan.survey(list.tubes, tow.speed, settings)
   }
 
   io.write_stdout(report.text(list.tubes, survey)) catch e {

@@ -1,4 +1,5 @@
 // The hardware, as the scanner sees it: a rotary valve, one pressure sensor and the carriage.
+import ./tow { Speed }
 
 // The valve's ports, in the order that it reaches them. It turns only one way.
 pub const zero_port = 0       // is open to still air, and has the index mark
@@ -42,8 +43,9 @@ pub port Rig {
   // How long it is until the carriage brakes, if it's at speed, and otherwise 0.
   time_left() readonly -> Duration
 
-  // Starts a run. The carriage has to be at rest at the head of the tank, where it is at first.
-  launch()
+  // Starts a run. The carriage has to be at rest at the head of the tank, where it is at first,
+  // and the run has to be long enough for the speed.
+  launch(speed: Speed)
 
   // Brings the carriage back from the end of a run, and waits until the water is calm.
   return_carriage()

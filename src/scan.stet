@@ -6,6 +6,7 @@ import ./plan
 import ./rig { Rig }
 import ./sensor { Visit, Zero }
 import ./settling { Curve, Tolerance }
+import ./tow { Speed }
 import ./tubes { Tube }
 import ./valve { MisplacedMark, Turn }
 
@@ -41,6 +42,7 @@ pub fn Survey.measured_count(self) -> Size {
 type Scanner {
   tubes: List<Tube>,
   settings: Settings,
+  speed: Speed,
   ledger: Ledger,
   tally: Tally = Tally {},
   is_launched: Bool = false,
@@ -61,7 +63,7 @@ spec fn failed_laps() -> Int { Scanner.take_lap.calls.count(call => call.result 
 
 data Stop { hole: Size, visit: Visit, had_whole_run: Bool, is_second_look: Bool }
 
-pub fn survey(tubes: [Tube], settings: Settings) -> Survey {
+pub fn survey(tubes: [Tube], speed: Speed, settings: Settings) -> Survey {
   claim terminates
   claim result.outcomes.size == tubes.size
   claim last Ledger.outcomes returned outcomes and identical(result.outcomes, outcomes)
@@ -100,7 +102,7 @@ pub fn survey(tubes: [Tube], settings: Settings) -> Survey {
   claim before sensor.read_zero(tolerance) { identical(tolerance, settings.tolerance) }
   claim before sensor.drift_at(_, _, _, tolerance) { identical(tolerance, settings.tolerance) }
 
-  var scanner = Scanner { tubes, settings, ledger: Ledger.new(tubes.size) }
+  var scanner = Scanner { tubes, settings, speed, ledger: Ledger.new(tubes.size) }
   stopped_by = scanner.take_laps()
   Survey { outcomes: scanner.ledger.outcomes(stopped_by), tally: scanner.tally }
 }
@@ -374,7 +376,7 @@ fn Scanner.stop_at(edit self, hole: Size) -> Stop {
 }
 
 fn Scanner.launch(edit self) {
-  Rig.launch()
+  Rig.launch(@speed)
   @is_launched = true
   @tally.runs += 1
   @wasted_runs += 1

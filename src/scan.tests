@@ -15,7 +15,7 @@ fn simulate_survey(
   settings: Settings = usual,
   seed: Int = 1,
 ) -> Survey {
-  with Rig = Tank.new(list, tow, faults, seed) { survey(list.tubes, settings) }
+  with Rig = Tank.new(list, tow, faults, seed) { survey(list.tubes, tow.speed, settings) }
 }
 
 // Pressures that are all far apart, so that a reading from the wrong hole can't pass.
@@ -174,7 +174,7 @@ test "what the sensor shows while accelerating makes no difference" (junk: i16) 
   list = clear_tubes(truths, 0.05)
   surveys = [junk, 0].map(shown => {
     with Rig = Tank.new(list, short_tow, Faults {}, 1) {
-      with Rig = (Jolting { junk: shown }) { survey(list.tubes, usual) }
+      with Rig = (Jolting { junk: shown }) { survey(list.tubes, 2.0, usual) }
     }
   })
 
@@ -211,7 +211,7 @@ test "any hull is surveyed truly, through slips and drift" (
   }
 
   (found, showed_mark) = with Rig = Tank.new(list, Tow { length: 16.0 }, faults, seed) {
-    (survey(list.tubes, usual), Rig.step.calls.map(call => call.result == true))
+    (survey(list.tubes, 2.0, usual), Rig.step.calls.map(call => call.result == true))
   }
 
   // The mark can't show a turn in which every step is doubled. See README.md.
@@ -295,7 +295,7 @@ test "a slow tube's pressure is corrected for the drift during its visit" {
 fn survey_when_warm(list: TubeList, faults: Faults) -> Survey {
   with Rig = Tank.new(list, long_tow, faults, 1) {
     Rig.wait(3h)
-    survey(list.tubes, usual)
+    survey(list.tubes, 2.0, usual)
   }
 }
 
@@ -367,10 +367,10 @@ type Sticking { runs_left: Int, will_stick: Bool = false }
 Sticking is Rig {
   forward now, wait, open, sample, motion, time_left, return_carriage
 
-  fn launch(edit self) {
+  fn launch(edit self, speed: Speed) {
     @will_stick = @runs_left > 0
     @runs_left -= 1
-    Rig.launch()
+    Rig.launch(speed)
   }
 
   fn step(edit self) -> Bool {
@@ -386,7 +386,9 @@ test "a valve that spoils every run ends the survey, though it works between the
   (runs_left, marks) = each((9, "run_too_short"), (10, "valve_fault"), (1000, "valve_fault"))
   list = clear_tubes([700.0], 5.0)
   found = with Rig = Tank.new(list, short_tow, Faults {}, 1) {
-    with Rig = (Sticking { runs_left }) { survey(list.tubes, Settings { ..usual, max_runs: 50 }) }
+    with Rig = (Sticking { runs_left }) {
+      survey(list.tubes, 2.0, Settings { ..usual, max_runs: 50 })
+    }
   }
 
   expect found.tally.runs == 10 and found.marks([700.0]) == marks

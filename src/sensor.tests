@@ -4,7 +4,7 @@ import ./tow { Tow }
 
 fn launch_at_first_hole() {
   for _ in 0..rig.first_hole_port { _ = Rig.step() }
-  Rig.launch()
+  Rig.launch(2.0)
 }
 
 test "a hole is measured at speed" with Rig = tank_with([700.0]) {
@@ -31,7 +31,7 @@ test "a visit ends after a minute" {
 }
 
 test "a zero that braking cuts short is taken again at rest" with Rig = tank_with([0.0]) {
-  Rig.launch()
+  Rig.launch(2.0)
   Rig.wait(14_880ms)
   zero = read_zero(2.0)
   expect zero.time == 19_024ms and zero.level.is_near(0.0, 1.0)
@@ -48,7 +48,7 @@ test "the drift is a straight line through two zeros" {
 test "the slowest carriage is waited for until it's at speed" {
   tow = Tow { length: 2000.0, speed: 4.47, acceleration: 0.01 }
   with Rig = Tank.new(clear_tubes([700.0]), tow, Faults {}, 1) {
-    Rig.launch()
+    Rig.launch(tow.speed)
     wait_while_accelerating()
     expect Rig.motion() == :steady and Rig.now() == 447s
   }

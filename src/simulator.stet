@@ -2,7 +2,7 @@
 import math { pi }
 import random
 import ./rig { Motion, Rig, Sample }
-import ./tow { Tow }
+import ./tow { Speed, Tow }
 import ./tubes { TubeList }
 
 const water_density = 1000.0             // kg/m^3
@@ -21,15 +21,16 @@ pub data Faults {
 }
 
 type Port {
-  pressure: F64,  // for a hole, at full speed
+  pressure: F64,  // for a hole, at the first speed
   rate: F64,      // one over the time constant, so 0 if the tube is sealed
   is_hole: Bool,
 }
 
 pub type Tank {
-  tow: Tow,
-  ramp_time: Duration,
-  steady_time: Duration,
+  first_speed: Speed,
+  tow: Tow,  // the latest run's
+  ramp_time: Duration = 0s,
+  steady_time: Duration = 0s,
   ports: List<Port>,
   faults: Faults,
   rng: random.Rng,
@@ -41,6 +42,7 @@ pub type Tank {
   pressure: F64 = 0.0,  // in the sensor
 }
 
+// The list's pressures are those at this tow's speed.
 pub fn Tank.new(list: TubeList, tow: Tow, faults: Faults, seed: Int) -> Tank {
   require tow.reaches_speed()
 
@@ -54,7 +56,7 @@ pub fn Tank.new(list: TubeList, tow: Tow, faults: Faults, seed: Int) -> Tank {
     ports.push(Port { pressure, rate: open_area * open_area / clear_time_constant, is_hole: true })
   }
 
-  Tank { tow, ramp_time: tow.ramp_time(), steady_time: tow.steady_time(), ports, faults, rng }
+  Tank { first_speed: tow.speed, tow, ports, faults, rng }
 }
 
 fn vent(pressure: F64) -> Port {
@@ -70,7 +72,7 @@ pub fn hull_pressure(index: Size, count: Size, speed: F64) -> F64 {
   coefficient * water_density * speed * speed / 2.0
 }
 
-// The speed as a share of full speed, and the acceleration in m/s^2.
+// The speed as a multiple of the first speed, and the acceleration in m/s^2.
 data Travel { motion: Motion, speed: F64 = 0.0, acceleration: F64 = 0.0 }
 
 fn Tank.travel(self) -> Travel {
@@ -78,10 +80,11 @@ fn Tank.travel(self) -> Travel {
   elapsed = @clock - start
   left = @ramp_time * 2 + @steady_time - elapsed
   if left <= 0s { return Travel { motion: :at_rest } }
-  if elapsed >= @ramp_time and left > @ramp_time { return Travel { motion: :steady, speed: 1.0 } }
+  speed = @tow.speed / @first_speed
+  if elapsed >= @ramp_time and left > @ramp_time { return Travel { motion: :steady, speed } }
   Travel {
     motion: :accelerating,
-    speed: min(elapsed, left).float_seconds() / @ramp_time.float_seconds(),
+    speed: speed * min(elapsed, left).float_seconds() / @ramp_time.float_seconds(),
     acceleration: if elapsed < @ramp_time { @tow.acceleration } else { -@tow.acceleration },
   }
 }
@@ -144,8 +147,15 @@ pub Tank is Rig {
     if @travel().motion is :steady { start + @ramp_time + @steady_time - @clock } else { 0s }
   }
 
-  fn launch(edit self) {
+  fn launch(edit self, speed: Speed) {
     if @launched_at is not none { panic("the carriage was launched from the far end") }
+    @tow.speed = speed
+    if not @tow.reaches_speed() {
+      panic("the carriage was launched at a speed that it can't reach")
+    }
+
+    @ramp_time = @tow.ramp_time()
+    @steady_time = @tow.steady_time()
     @launched_at = @clock
   }
 

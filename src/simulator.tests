@@ -14,14 +14,14 @@ fn marks(steps: Size) -> Text {
 
 fn open_first_hole_at_speed() {
   _ = marks(2)
-  Rig.launch()
+  Rig.launch(2.0)
   Rig.wait(4s)
   Rig.open()
 }
 
 test "a run speeds up, holds its speed, brakes and stops" with Rig = tank_with([100.0]) {
   expect Rig.motion() == :at_rest
-  Rig.launch()
+  Rig.launch(2.0)
   for (motion, time) in [
     (Motion.accelerating, 4s),
     (Motion.steady, 11s),
@@ -79,4 +79,22 @@ test "the zero drifts as the sensor warms up" with Rig = tank_with([0.0], Faults
   Rig.open()
   Rig.wait(20m)
   expect read_pascals().is_near(63.2, 5.0)
+}
+
+test "each run has its own speed, and a pressure goes as its square" with Rig = tank_with([800.0]) {
+  _ = marks(2)
+  Rig.open()
+  for (speed, ramp_time, steady_time, pressure) in [
+    (Speed(1.0), 2s, 28s, 200.0),
+    (Speed(3.0), 6s, 4s, 1800.0),
+    (Speed(2.0), 4s, 11s, 800.0),
+  ] {
+    Rig.launch(speed)
+    Rig.wait(ramp_time)
+    expect Rig.time_left() == steady_time
+    Rig.wait(2s)
+    expect read_pascals().is_near(pressure, 5.0)
+    Rig.wait(1m)
+    Rig.return_carriage()
+  }
 }
