@@ -18,6 +18,9 @@ pub type Finding = measured(Measurement) | missed(Reason)
 
 pub data Outcome { finding: Finding, suspects_blockage: Bool = false }
 
+// Whether no other speed could go better, so that the tube isn't worth another visit.
+pub fn Outcome.is_hopeless(self) -> Bool { @finding is :missed(:no_response | :too_slow) }
+
 pub type Entry =
   | waiting
   | still_at(F64)  // One visit found no change from this pressure, so it needs a second.
@@ -60,6 +63,22 @@ pub fn Ledger.record(edit self, hole: Size, entry: Entry) {
   }
 
   @entries[hole] = entry
+}
+
+// Makes each hole wait for the next speed, unless its tube is hopeless.
+pub fn Ledger.start_again(edit self) {
+  claim @entries.size == (old @entries).size
+  claim every hole in 0..@entries.size {
+    if (old @entries)[hole] is :done(outcome) and outcome.is_hopeless() {
+      identical(@entries[hole], (old @entries)[hole])
+    } else {
+      @entries[hole] is :waiting
+    }
+  }
+
+  for edit entry in @entries {
+    if not (entry is :done(outcome) and outcome.is_hopeless()) { entry = :waiting }
+  }
 }
 
 // Returns each hole's outcome. `stopped_by` is why the survey stopped early, if it did.

@@ -66,10 +66,10 @@ fn main() -> u8 {
 
   settings = scan.Settings { tolerance: options.tolerance, max_runs: options.max_runs }
   survey = with Rig = Tank.new(list, tow, options.faults(), options.sim_seed) {
-    scan.survey(list.tubes, tow.speed, settings)
+    scan.survey(list.tubes, [tow.speed], settings)
   }
 
-  io.write_stdout(report.text(list.tubes, survey)) catch e {
+  io.write_stdout(report.text(list.tubes, survey.sweeps[0], survey.tally)) catch e {
     return io.report(3, "towscan: the report was lost: {e}")
   }
 

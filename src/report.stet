@@ -1,16 +1,16 @@
-// Lays out a finished survey for a person to read.
+// Lays out a finished survey of one speed for a person to read.
 import unicode
 import ./ledger { Outcome }
-import ./scan { Survey, Tally }
+import ./scan { Sweep, Tally }
 import ./settling
 import ./tubes { Tube }
 
-pub fn text(tubes: [Tube], survey: Survey) -> Text {
-  require survey.outcomes.size == tubes.size
-  claim result.ends_with(blockages(tubes, survey.outcomes))
+pub fn text(tubes: [Tube], sweep: Sweep, tally: Tally) -> Text {
+  require sweep.outcomes.size == tubes.size
+  claim result.ends_with(blockages(tubes, sweep.outcomes))
 
   header: List<Text> = ["hole", "pressure Pa", "lag s", "dwell s", "run", "note"]
-  table = unicode.format_table([header] + rows(tubes, survey.outcomes), [
+  table = unicode.format_table([header] + rows(tubes, sweep.outcomes), [
     :left,
     :right,
     :right,
@@ -18,8 +18,7 @@ pub fn text(tubes: [Tube], survey: Survey) -> Text {
     :right,
   ])
 
-  "{table}\n{summary(survey)}{drift(survey.tally)}{slips(survey.tally)}"
-    + blockages(tubes, survey.outcomes)
+  "{table}\n{summary(sweep, tally)}{drift(tally)}{slips(tally)}" + blockages(tubes, sweep.outcomes)
 }
 
 fn rows(tubes: [Tube], outcomes: [Outcome]) -> List<List<Text>> {
@@ -60,9 +59,9 @@ fn pascals(pressure: F64) -> Text {
   if digits == "-0.0" { "0.0" } else { digits }
 }
 
-fn summary(survey: Survey) -> Text {
-  holes = survey.outcomes.size.with_noun("hole", "holes")
-  "Measured {survey.measured_count()} of {holes} in {survey.tally.runs.with_noun("run", "runs")}.\n"
+fn summary(sweep: Sweep, tally: Tally) -> Text {
+  holes = sweep.outcomes.size.with_noun("hole", "holes")
+  "Measured {sweep.measured_count()} of {holes} in {tally.runs.with_noun("run", "runs")}.\n"
 }
 
 fn drift(tally: Tally) -> Text {

@@ -23,7 +23,7 @@ test "the report has every hole, and then what the designer should know" {
 
   zeros: List<Zero> = [Zero { time: 0s, level: 1.0 }, Zero { time: 9s, level: 3.5 }]
   tally = Tally { runs: 2, zeros, misplaced_marks: 1, discarded_visits: 4 }
-  expect text(tubes, Survey { outcomes, tally }) == """
+  expect text(tubes, Sweep { speed: 2.0, outcomes }, tally) == """
     hole    pressure Pa  lag s  dwell s  run  note
     bow          1987.6  0.100     0.34    2
     keel            0.0  0.420     0.34    2  slow
@@ -69,7 +69,7 @@ test "however a survey ends, a tube is cleared, suspected or named as not checke
     .map(hole => Tube { hole, time_constant: 0.1 })
 
   outcomes = tubes.map(_ => each_outcome())
-  report = text(tubes, Survey { outcomes, tally: Tally {} })
+  report = text(tubes, Sweep { speed: 2.0, outcomes }, Tally {})
   (suspected, unchecked) = named_below_table(report)
   var cleared = 0
   for hole, outcome in outcomes {

@@ -1,6 +1,6 @@
-// Runs the survey, a lap at a time. A lap is one turn of the valve: it leaves the zero port, stops
-// at some holes, and comes round to the mark and the zero port again. What it saw goes in the
-// ledger only then, so a misplaced mark leaves those holes waiting for another lap.
+// Runs the survey, a speed and a lap at a time. A lap is one turn of the valve: it leaves the zero
+// port, stops at some holes, and comes round to the mark and the zero port again. What it saw goes
+// in the ledger only then, so a misplaced mark leaves those holes waiting for another lap.
 import ./ledger { Entry, Ledger, Measurement, Outcome, Reason, looks_left }
 import ./plan
 import ./rig { Rig }
@@ -32,18 +32,23 @@ pub data Tally {
   discarded_visits: Size = 0,
 }
 
-// The outcomes are in the order of the tubes.
-pub data Survey { outcomes: List<Outcome>, tally: Tally }
+// What was found at one speed. The outcomes are in the order of the tubes.
+pub data Sweep { speed: Speed, outcomes: List<Outcome> }
 
-pub fn Survey.measured_count(self) -> Size {
+// The sweeps are in the order that they were towed.
+pub data Survey { sweeps: List<Sweep>, tally: Tally }
+
+pub fn Sweep.measured_count(self) -> Size {
   @outcomes.count(outcome => outcome.finding is :measured(_))
 }
+
+pub fn Survey.measured_count(self) -> Int { @sweeps.sum(sweep => sweep.measured_count()) }
 
 type Scanner {
   tubes: List<Tube>,
   settings: Settings,
   speed: Speed,
-  ledger: Ledger,
+  ledger: Ledger,  // for that speed
   tally: Tally = Tally {},
   is_launched: Bool = false,
   fresh_zero: Zero? = none,  // one that has just closed a lap, and can open the next
@@ -63,26 +68,34 @@ spec fn failed_laps() -> Int { Scanner.take_lap.calls.count(call => call.result 
 
 data Stop { hole: Size, visit: Visit, had_whole_run: Bool, is_second_look: Bool }
 
-pub fn survey(tubes: [Tube], speed: Speed, settings: Settings) -> Survey {
+pub fn survey(tubes: [Tube], speeds: [Speed], settings: Settings) -> Survey {
+  require speeds.size > 0
   claim terminates
-  claim result.outcomes.size == tubes.size
-  claim last Ledger.outcomes returned outcomes and identical(result.outcomes, outcomes)
+  claim result.sweeps.size == speeds.size
+  claim every index in 0..speeds.size { identical(result.sweeps[index].speed, speeds[index]) }
+  claim every sweep in result.sweeps { sweep.outcomes.size == tubes.size }
+  claim every sweep in result.sweeps {
+    any Ledger.outcomes returned outcomes { identical(sweep.outcomes, outcomes) }
+  }
+
   claim never uses Ledger.record except [Scanner.take_lap]
 
-  // A hole costs two runs at most, and a misplaced mark one. However the valve behaves, the runs
-  // have a limit.
+  // A hole costs two runs at most at each speed, and a misplaced mark one. However the valve
+  // behaves, the runs have a limit.
   claim result.tally.runs == Rig.launch.calls.size
   claim result.tally.misplaced_marks == failed_laps()
-  claim result.tally.runs <= 2 * tubes.size + result.tally.misplaced_marks
-  claim result.tally.runs <= 20 * tubes.size
+  claim result.tally.runs <= 2 * tubes.size * speeds.size + result.tally.misplaced_marks
+  claim result.tally.runs <= 20 * tubes.size * speeds.size
   claim if settings.max_runs is some(limit) { result.tally.runs <= max(limit, 1) }
 
   // It comes back to every hole, unless the runs are used up or the valve really has failed.
-  claim every outcome in result.outcomes {
-    match outcome.finding {
-      :missed(:out_of_runs) => settings.max_runs is some(limit) and result.tally.runs >= limit
-      :missed(:valve_fault) => result.tally.misplaced_marks >= 5 or valve.find_mark returned false
-      else => true
+  claim every sweep in result.sweeps {
+    every outcome in sweep.outcomes {
+      match outcome.finding {
+        :missed(:out_of_runs) => settings.max_runs is some(limit) and result.tally.runs >= limit
+        :missed(:valve_fault) => result.tally.misplaced_marks >= 5 or valve.find_mark returned false
+        else => true
+      }
     }
   }
 
@@ -102,14 +115,45 @@ pub fn survey(tubes: [Tube], speed: Speed, settings: Settings) -> Survey {
   claim before sensor.read_zero(tolerance) { identical(tolerance, settings.tolerance) }
   claim before sensor.drift_at(_, _, _, tolerance) { identical(tolerance, settings.tolerance) }
 
-  var scanner = Scanner { tubes, settings, speed, ledger: Ledger.new(tubes.size) }
-  stopped_by = scanner.take_laps()
-  Survey { outcomes: scanner.ledger.outcomes(stopped_by), tally: scanner.tally }
+  var scanner = Scanner { tubes, settings, speed: speeds[0], ledger: Ledger.new(tubes.size) }
+  var stopped_by: Reason? = if valve.find_mark(scanner.ports()) { none } else { :valve_fault }
+  var sweeps = List<Sweep>()
+  for speed in speeds {
+    if stopped_by is none { stopped_by = scanner.tow_at(speed) }
+    sweeps.push(Sweep { speed, outcomes: scanner.ledger.outcomes(stopped_by) })
+    scanner.ledger.start_again()
+  }
+
+  Survey { sweeps, tally: scanner.tally }
 }
 
 fn Scanner.ports(self) -> Size { rig.first_hole_port + @tubes.size }
 
-// Returns why it stopped with holes still waiting, if it did.
+// Visits the holes that are waiting, in runs of their own. Returns why it stopped with some still
+// waiting, if it did.
+fn Scanner.tow_at(edit self, speed: Speed) -> Reason? {
+  if @ledger.is_complete() { return none }
+  if @is_launched {
+    sensor.wait_until_at_rest()
+    if @prepare_next_run() is some(reason) { return reason }
+  }
+
+  @speed = speed
+  @take_laps()
+}
+
+// Brings the carriage back from the end of a run, or returns why there won't be another.
+fn Scanner.prepare_next_run(edit self) -> Reason? {
+  if @settings.max_runs is some(limit) and @tally.runs >= limit { return :out_of_runs }
+  if @wasted_runs >= max_wasted_runs { return :valve_fault }
+  Rig.return_carriage()
+  @is_launched = false
+  @fresh_zero = none
+  @first_to_try = 0
+  none
+}
+
+// The valve has to be at the mark.
 fn Scanner.take_laps(edit self) -> Reason? {
   proved require not @is_launched and @wasted_runs == 0 and @tally.runs == 0
   claim @tally.runs == Rig.launch.calls.size
@@ -124,7 +168,6 @@ fn Scanner.take_laps(edit self) -> Reason? {
     else => false
   }
 
-  if not valve.find_mark(@ports()) { return :valve_fault }
   var bad_laps = 0, laps_in_run = 0
   while not @ledger.is_complete() {
     // Each lap keeps something, or starts a run, or follows the end of one, or uses up some of one.
@@ -150,12 +193,7 @@ fn Scanner.take_laps(edit self) -> Reason? {
     }
 
     if @is_launched and Rig.motion() is :at_rest {
-      if @settings.max_runs is some(limit) and @tally.runs >= limit { return :out_of_runs }
-      if @wasted_runs >= max_wasted_runs { return :valve_fault }
-      Rig.return_carriage()
-      @is_launched = false
-      @fresh_zero = none
-      @first_to_try = 0
+      if @prepare_next_run() is some(reason) { return reason }
       laps_in_run = 0
     }
 

@@ -15,14 +15,14 @@ fn simulate_survey(
   settings: Settings = usual,
   seed: Int = 1,
 ) -> Survey {
-  with Rig = Tank.new(list, tow, faults, seed) { survey(list.tubes, tow.speed, settings) }
+  with Rig = Tank.new(list, tow, faults, seed) { survey(list.tubes, [tow.speed], settings) }
 }
 
 // Pressures that are all far apart, so that a reading from the wrong hole can't pass.
 fn staircase(count: Size) -> List<F64> { List.filled_by(count, i => 150.0 * F64(i) - 1000.0) }
 
 // Says "ok" for a hole that's within the tolerance, and adds "?" for a suspected blockage.
-fn Survey.marks(self, truths: [F64], tolerance: F64 = 2.0) -> Text {
+fn Sweep.marks(self, truths: [F64], tolerance: F64 = 2.0) -> Text {
   expect @outcomes.size == truths.size
   marks = List.filled_by(truths.size, hole => {
     mark: Text = match @outcomes[hole].finding {
@@ -40,13 +40,23 @@ fn Survey.marks(self, truths: [F64], tolerance: F64 = 2.0) -> Text {
   marks.join(" ")
 }
 
+fn Survey.marks(self, truths: [F64], tolerance: F64 = 2.0) -> Text {
+  expect @sweeps.size == 1
+  @sweeps[0].marks(truths, tolerance)
+}
+
 fn Survey.is_all_ok(self, truths: [F64], tolerance: F64 = 2.0) -> Bool {
   @marks(truths, tolerance).words().all(mark => mark == "ok")
 }
 
 fn Survey.measurement(self, hole: Size) -> Measurement {
-  :measured(found) = @outcomes[hole].finding else panic("hole {hole} wasn't measured")
+  :measured(found) = @sweeps[0].outcomes[hole].finding else panic("hole {hole} wasn't measured")
   found
+}
+
+// The run that each hole was measured in, or else 0.
+fn Sweep.runs(self) -> List<Int> {
+  @outcomes.map(outcome => if outcome.finding is :measured(found) { found.run } else { 0 })
 }
 
 test "holes that don't fit in a run are carried into the next, through the drift" {
@@ -144,8 +154,7 @@ test "quick tubes fill the end of a run that a slow one wouldn't fit in" {
   for hole in [0, 1] { list.tubes[hole].time_constant = 0.3 }
   found = simulate_survey(list, short_tow)
   expect found.is_all_ok(truths)
-  runs = found.outcomes.map(outcome => if outcome.finding is :measured(at) { at.run } else { 0 })
-  expect runs == [1, 2, 1, 1]
+  expect found.sweeps[0].runs() == [1, 2, 1, 1]
 }
 
 // A carriage that also jolts now and then in mid-run, and a sensor that shows `junk` whenever the
@@ -174,7 +183,7 @@ test "what the sensor shows while accelerating makes no difference" (junk: i16) 
   list = clear_tubes(truths, 0.05)
   surveys = [junk, 0].map(shown => {
     with Rig = Tank.new(list, short_tow, Faults {}, 1) {
-      with Rig = (Jolting { junk: shown }) { survey(list.tubes, 2.0, usual) }
+      with Rig = (Jolting { junk: shown }) { survey(list.tubes, [2.0], usual) }
     }
   })
 
@@ -211,7 +220,7 @@ test "any hull is surveyed truly, through slips and drift" (
   }
 
   (found, showed_mark) = with Rig = Tank.new(list, Tow { length: 16.0 }, faults, seed) {
-    (survey(list.tubes, 2.0, usual), Rig.step.calls.map(call => call.result == true))
+    (survey(list.tubes, [2.0], usual), Rig.step.calls.map(call => call.result == true))
   }
 
   // The mark can't show a turn in which every step is doubled. See README.md.
@@ -295,7 +304,7 @@ test "a slow tube's pressure is corrected for the drift during its visit" {
 fn survey_when_warm(list: TubeList, faults: Faults) -> Survey {
   with Rig = Tank.new(list, long_tow, faults, 1) {
     Rig.wait(3h)
-    survey(list.tubes, 2.0, usual)
+    survey(list.tubes, [2.0], usual)
   }
 }
 
@@ -387,7 +396,7 @@ test "a valve that spoils every run ends the survey, though it works between the
   list = clear_tubes([700.0], 5.0)
   found = with Rig = Tank.new(list, short_tow, Faults {}, 1) {
     with Rig = (Sticking { runs_left }) {
-      survey(list.tubes, 2.0, Settings { ..usual, max_runs: 50 })
+      survey(list.tubes, [2.0], Settings { ..usual, max_runs: 50 })
     }
   }
 
@@ -552,5 +561,120 @@ test "a run with time for two visits to each slow tube measures all the others" 
   for hole, mark in found.marks(truths, 0.5).words().list() {
     is_slow = list.tubes[hole].time_constant > 3.0
     expect mark == "ok" or (is_slow and mark is "out_of_runs" | "dwell_too_long")
+  }
+}
+
+fn tank_for(list: TubeList, speeds: [Speed], length: F64, faults: Faults = Faults {}) -> Tank {
+  Tank.new(list, Tow { length, speed: speeds[0] }, faults, 1)
+}
+
+// Each speed's marks, given the pressures at the first.
+fn Survey.series_marks(self, truths: [F64], tolerance: F64 = 2.0) -> List<Text> {
+  @sweeps.map(sweep => {
+    scale = (sweep.speed / @sweeps[0].speed).powi(2)
+    sweep.marks(truths.map(truth => truth * scale), tolerance)
+  })
+}
+
+fn launched_speeds() -> List<F64> { Rig.launch.calls.map(call => F64(call.args.speed)) }
+
+test "each speed has its own runs, though the last one had time to spare" {
+  truths = [-1600.0, 1600.0, -800.0]  // far enough apart at any speed to need no second look
+  list = clear_tubes(truths)
+  speeds: List<Speed> = [2.0, 0.5, 3.0]
+  with Rig = tank_for(list, speeds, 200.0, Faults { drift: 500.0 }) {
+    found = survey(list.tubes, speeds, usual)
+    expect found.series_marks(truths) == ["ok ok ok", "ok ok ok", "ok ok ok"]
+    expect found.sweeps.map(sweep => sweep.runs()) == [[1, 1, 1], [2, 2, 2], [3, 3, 3]]
+    expect launched_speeds() == [2.0, 0.5, 3.0]
+
+    // The valve finds its mark once, and then makes one lap at each speed.
+    expect Rig.step.calls.size == 4 * 5
+
+    // The sensor goes on warming up, through the runs and the twenty minutes between them.
+    expect found.tally.zeros.last() is some(zero) and zero.level > 350.0
+  }
+}
+
+test "a hopeless tube is never visited again, and any other is tried afresh" {
+  truths = [900.0, -700.0, 9000.0, 400.0, -300.0]
+  var list = clear_tubes(truths)
+  for (hole, percent) in [(0, 100.0), (1, 80.0), (3, 55.0)] {
+    list.truths[hole].blocked_percent = percent
+  }
+
+  speeds: List<Speed> = [2.0, 1.0]
+  with Rig = tank_for(list, speeds, 200.0) {
+    expect survey(list.tubes, speeds, usual).series_marks(truths)
+      == ["no_response? too_slow? over_range ok? ok", "no_response? too_slow? ok ok? ok"]
+
+    // The first speed opens the sensor ten times. The second needs two zeros and three holes.
+    expect Rig.open.calls.size == 10 + 5
+  }
+}
+
+test "a speed with nothing to visit takes no run" {
+  var list = clear_tubes([700.0])
+  list.truths[0].blocked_percent = 100.0
+  speeds: List<Speed> = [2.0, 1.0, 3.0]
+  with Rig = tank_for(list, speeds, 60.0) {
+    found = survey(list.tubes, speeds, Settings { ..usual, max_runs: each(1, 5) })
+    expect found.series_marks([700.0]) == ["no_response?", "no_response?", "no_response?"]
+    expect launched_speeds() == [2.0] and Rig.return_carriage never called
+  }
+}
+
+test "whatever stops a series is the reason for all that's still waiting" {
+  truths = [700.0, -300.0]
+  var list = clear_tubes(truths)
+  list.truths[1].blocked_percent = 100.0
+  (ok, no_runs, failed) =
+    ("ok no_response?", "out_of_runs no_response?", "valve_fault no_response?")
+
+  // Finding the mark takes 4 steps, the first speed 8, and each of the others 4.
+  (max_runs, faults, marks) = each(
+    (1, Faults {}, [ok, no_runs, no_runs]),
+    (2, Faults {}, [ok, ok, no_runs]),
+    (3, Faults {}, [ok, ok, ok]),
+    (1, Faults { jam_step: 13 }, [ok, no_runs, no_runs]),
+    (2, Faults { jam_step: 15 }, [ok, failed, failed]),
+    (3, Faults { jam_step: 17 }, [ok, ok, failed]),
+
+    // This valve would work again by the third speed.
+    (3, Faults { missed_steps: [13, 18, 23, 28, 33] }, [ok, failed, failed]),
+  )
+
+  speeds: List<Speed> = [2.0, 1.0, 3.0]
+  with Rig = tank_for(list, speeds, 60.0, faults) {
+    found = survey(list.tubes, speeds, Settings { ..usual, max_runs })
+    expect found.series_marks(truths) == marks.map(mark => "{mark}")
+  }
+}
+
+test "no series misleads, and its first speed goes just as it would alone" (seed: u32) {
+  var rng = random.new(seed)
+  speeds = List.filled_by(2 + rng.below(3), _ => Speed(any_size(edit rng, 0.5, 3.0)))
+  truths = List.filled_by(5, _ => any_size(edit rng, 1.0, 3000.0) * F64(rng.below(3) - 1))
+  var list = clear_tubes(truths)
+  for hole in 0..truths.size {
+    list.tubes[hole].time_constant = any_size(edit rng, 0.001, 0.3)
+    list.truths[hole].blocked_percent = [0.0, 0.0, 100.0, 100.0 * rng.float()][rng.below(4)]
+  }
+
+  length = 18.0 + any_size(edit rng, 1.0, 40.0)
+  faults = Faults { drift: 1000.0 * rng.float() - 500.0, missed_steps: [1 + rng.below(60)] }
+  settings = Settings { tolerance: any_size(edit rng, 0.5, 99.0), max_runs: 1 + rng.below(9) }
+  (found, launched) = with Rig = tank_for(list, speeds, length, faults) {
+    (survey(list.tubes, speeds, settings), launched_speeds())
+  }
+
+  alone = simulate_survey(list, Tow { length, speed: speeds[0] }, faults, settings)
+  expect found.sweeps[0] == alone.sweeps[0]
+  for index, marks in found.series_marks(truths, settings.tolerance) {
+    expect not marks.contains("WRONG")
+    expect found.sweeps[index].runs().all(run => run == 0 or launched[run - 1] == speeds[index])
+    for hole, mark in marks.words().list() {
+      if list.truths[hole].blocked_percent == 0.0 { expect not mark.ends_with("?") }
+    }
   }
 }

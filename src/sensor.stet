@@ -35,6 +35,15 @@ pub fn wait_while_accelerating() {
   rig.run_never_ended()
 }
 
+pub fn wait_until_at_rest() {
+  for _ in 0..max_samples_in_run {
+    if Rig.motion() is :at_rest { return }
+    Rig.wait(max(Rig.time_left(), rig.sample_time))
+  }
+
+  rig.run_never_ended()
+}
+
 // Follows the hole that the valve is at, for as long as the carriage holds its speed.
 pub fn watch(time_constant: F64, tolerance: Tolerance) -> Visit {
   var curve = Curve.new(time_constant, tolerance)
