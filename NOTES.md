@@ -51,7 +51,8 @@ None.
   that's too short to reach its speed is refused. When a speed is finished in mid-run, the carriage
   goes on to the end, and the rest of that run isn't used.
 - Spaces around a speed in `--speeds` are ignored. The range of `sim_pressure_pa` applies at the
-  first speed only.
+  first speed only. However high a later speed takes it, the simulated sensor holds 1 MPa at most, so
+  that it still vents in 100 ms.
 - A coefficient is worked out from the pressure before that's rounded.
 - The CSV file is created, empty, before the first run, and stays empty if the program is stopped or
   the file can't be written. Its lines end in LF, a reason has the report's words, and a hole's name

@@ -678,3 +678,15 @@ test "no series misleads, and its first speed goes just as it would alone" (seed
     }
   }
 }
+
+test "the greatest pressure that a series can reach doesn't linger in the next zero" {
+  // The first hole is at over six billion Pa by the second speed.
+  truths = [each(-100_000.0, 100_000.0), 0.05]
+  list = clear_tubes(truths, 0.00001)
+  speeds: List<Speed> = [0.1, 25.0]
+  tolerance: Tolerance = each(0.5, 2.0, 5.0)
+  with Rig = Tank.new(list, Tow { length: 400.0, speed: 0.1, acceleration: 5.0 }, Faults {}, 1) {
+    expect survey(list.tubes, speeds, Settings { tolerance }).series_marks(truths, tolerance)
+      == ["over_range ok", "over_range ok"]
+  }
+}

@@ -11,6 +11,11 @@ const vent_time_constant = 0.005         // seconds
 const warm_up_time_constant = 1200.0     // seconds
 const time_between_runs = 10m
 
+// The most that the sensor holds, in Pa, as if it had a relief valve. It's far beyond the range
+// that it can read. A series can scale a hole to billions of Pa, and without this limit, enough of
+// that would outlast the data sheet's `vent_time` to spoil the zero.
+const relief_pressure = 1.0e6
+
 // What goes wrong. Steps are numbered from 1, over the whole survey.
 pub data Faults {
   drift: F64 = 0.0,  // how far the sensor's zero moves as it warms up, in Pa
@@ -100,7 +105,8 @@ fn Tank.advance(edit self, time: Duration) {
       port.pressure
     }
 
-    @pressure = target + (@pressure - target) * (-port.rate * time.float_seconds()).exp()
+    filled = target + (@pressure - target) * (-port.rate * time.float_seconds()).exp()
+    @pressure = filled.clamp(-relief_pressure, relief_pressure)
   }
 
   @clock += time
