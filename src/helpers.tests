@@ -1,3 +1,4 @@
+import ./ledger { Measurement, Outcome, Reason }
 import ./simulator { Faults, Tank }
 import ./tow { Tow }
 import ./tubes { Truth, Tube, TubeList }
@@ -13,4 +14,13 @@ pub fn clear_tubes(pressures: [F64], time_constant: F64 = 0.1) -> TubeList {
 // Its runs have 4 s of speeding up, 11 s at speed and 4 s of braking.
 pub fn tank_with(pressures: [F64], faults: Faults = Faults {}) -> Tank {
   Tank.new(clear_tubes(pressures), Tow { length: 30.0 }, faults, 1)
+}
+
+pub fn measured(pressure: F64, time_constant: F64, suspects_blockage: Bool = false) -> Outcome {
+  finding = Measurement { pressure, time_constant, dwell: 340ms, run: 2 }
+  Outcome { finding: :measured(finding), suspects_blockage }
+}
+
+pub fn missed(reason: Reason, suspects_blockage: Bool = false) -> Outcome {
+  Outcome { finding: :missed(reason), suspects_blockage }
 }

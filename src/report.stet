@@ -69,14 +69,14 @@ fn drift(tally: Tally) -> Text {
   "The zero was read {tally.zeros.size} times, and drifted {pascals(last.level - first.level)} Pa.\n"
 }
 
-fn slips(tally: Tally) -> Text {
+pub fn slips(tally: Tally) -> Text {
   if tally.misplaced_marks == 0 { return "" }
   times = tally.misplaced_marks.with_noun("time", "times")
   readings = tally.discarded_visits.with_noun("reading", "readings")
   "The index mark was misplaced {times}, which threw away {readings}.\n"
 }
 
-fn blockages(tubes: [Tube], outcomes: [Outcome]) -> Text {
+pub fn blockages(tubes: [Tube], outcomes: [Outcome]) -> Text {
   require outcomes.size == tubes.size
 
   // The all-clear has to be earned by every hole.

@@ -1,10 +1,6 @@
-import ./ledger { Measurement, Reason }
+import ./helpers { measured }
+import ./ledger { Reason }
 import ./sensor { Zero }
-
-fn measured(pressure: F64, time_constant: F64, suspects_blockage: Bool = false) -> Outcome {
-  finding = Measurement { pressure, time_constant, dwell: 340ms, run: 2 }
-  Outcome { finding: :measured(finding), suspects_blockage }
-}
 
 test "the report has every hole, and then what the designer should know" {
   tubes = ["bow", "keel", "bilge", "skeg", "stern", "rudder"].map(hole => Tube {
