@@ -2,13 +2,18 @@
 import cli
 import io
 import system
+import ./coefficient { Density }
 import ./report
 import ./rig { Rig }
-import ./scan
+import ./scan { Survey }
+import ./series_report
 import ./settling { Tolerance }
 import ./simulator { Faults, Tank }
+import ./speeds { BadSpeed }
 import ./tow { Acceleration, Meters, Speed, Tow }
-import ./tubes
+import ./tubes { Tube }
+
+const usual_speed: Speed = 2.0
 
 type Count = Int where it >= 1, "must be at least 1"
 type Drift = F64 where -500.0 <= it <= 500.0, "must be from -500 to 500"
@@ -19,7 +24,9 @@ type Drift = F64 where -500.0 <= it <= 500.0, "must be from -500 to 500"
 data Options {
   file: cli.FileOrDash,
   run_length: Meters,  // how far the carriage travels in a run, in meters
-  speed: Speed = 2.0,  // the towing speed, in m/s
+  speed: Speed?,  // the towing speed, in m/s (2 by default)
+  speeds: Text?,  // tow at each of these speeds, such as 1,1.5,2, and print pressure coefficients
+  density: Density = 1000.0,  // the water's density for the coefficients, in kg/m^3
   acceleration: Acceleration = 0.5,  // how hard it speeds up and brakes, in m/s^2
   tolerance: Tolerance = 2.0,  // how far off a pressure may be, in Pa
   max_runs: Count?,  // stop after this many runs
@@ -28,14 +35,43 @@ data Options {
   sim_miss_step: List<Count>,  // the valve doesn't move on its Nth step
   sim_double_step: List<Count>,  // the valve moves two ports on its Nth step
   sim_jam_step: Count?,  // the valve never moves from its Nth step on
-}
+} where speed is none or speeds is none, "--speed and --speeds can't be used together"
 
-Options is cli.Cli { file as "TUBES" }
+Options is cli.Cli { file as "TUBES", speeds as "--speeds LIST" }
 
 fn read_tubes(file: cli.FileOrDash) -> tubes.TubeList {
   var reader = io.reader_or_stdin(file.path())
   bytes = reader.read_all()
   tubes.parse(bytes.utf8() else fail tubes.BadFile { message: "the file isn't UTF-8" })
+}
+
+fn Options.tow_at(self, speed: Speed) -> Tow {
+  Tow { length: @run_length, speed, acceleration: @acceleration }
+}
+
+// The speeds in the order to tow them, if the run is long enough for each.
+fn Options.towing_speeds(self) -> List<Speed> {
+  series: List<Speed> = match @speeds {
+    some(text) => speeds.parse(text) catch e { fail BadSpeed { message: "--speeds: {e.message}" } }
+    none => [@speed else usual_speed]
+  }
+
+  for speed in series {
+    tow = @tow_at(speed)
+    if tow.reaches_speed() { continue }
+    which: Text = if @speeds is none { "" } else { " for {speed} m/s" }
+    ramps = tow.ramp_length().to_fixed(1)
+    fail BadSpeed {
+      message: "the run is too short{which}, since speeding up and braking alone take {ramps} m",
+    }
+  }
+
+  series
+}
+
+fn Options.report(self, tubes: [Tube], survey: Survey) -> Text {
+  if @speeds is none { return report.text(tubes, survey.sweeps[0], survey.tally) }
+  series_report.text(tubes, survey, @density, @tolerance)
 }
 
 fn Options.faults(self) -> Faults {
@@ -51,12 +87,7 @@ fn refuse(message: Str) -> u8 { io.report(2, "towscan: {system.unquoted_line(mes
 
 fn main() -> u8 {
   options = cli.read<Options>("towscan") catch e { return cli.report(e) }
-  tow = Tow { length: options.run_length, speed: options.speed, acceleration: options.acceleration }
-  if not tow.reaches_speed() {
-    ramps = tow.ramp_length().to_fixed(1)
-    return refuse("the run is too short, since speeding up and braking alone take {ramps} m")
-  }
-
+  series = options.towing_speeds() catch e { return refuse(e.message) }
   list = read_tubes(options.file) catch e {
     return match e {
       tubes.BadFile(problem) => refuse(problem.message)
@@ -65,13 +96,14 @@ fn main() -> u8 {
   }
 
   settings = scan.Settings { tolerance: options.tolerance, max_runs: options.max_runs }
-  survey = with Rig = Tank.new(list, tow, options.faults(), options.sim_seed) {
-    scan.survey(list.tubes, [tow.speed], settings)
+  survey = with Rig =
+      Tank.new(list, options.tow_at(series[0]), options.faults(), options.sim_seed) {
+    scan.survey(list.tubes, series, settings)
   }
 
-  io.write_stdout(report.text(list.tubes, survey.sweeps[0], survey.tally)) catch e {
+  io.write_stdout(options.report(list.tubes, survey)) catch e {
     return io.report(3, "towscan: the report was lost: {e}")
   }
 
-  if survey.measured_count() == list.tubes.size { 0 } else { 1 }
+  if survey.measured_count() == list.tubes.size * series.size { 0 } else { 1 }
 }
