@@ -1,6 +1,6 @@
 // Lays out a finished survey of one speed for a person to read.
 import unicode
-import ./ledger { Outcome }
+import ./ledger { Measurement, Outcome }
 import ./scan { Sweep, Tally }
 import ./settling
 import ./tubes { Tube }
@@ -45,8 +45,8 @@ fn row(tube: Tube, outcome: Outcome) -> List<Text> {
     :measured(found) => [
       tube.hole,
       pascals(found.pressure),
-      found.time_constant.to_fixed(3),
-      found.dwell.float_seconds().to_fixed(2),
+      lag(found),
+      dwell(found),
       "{found.run}",
       if outcome.suspects_blockage { "slow" } else { "" },
     ]
@@ -54,10 +54,14 @@ fn row(tube: Tube, outcome: Outcome) -> List<Text> {
   }
 }
 
-fn pascals(pressure: F64) -> Text {
+pub fn pascals(pressure: F64) -> Text {
   digits = pressure.to_fixed(1)
   if digits == "-0.0" { "0.0" } else { digits }
 }
+
+pub fn lag(found: Measurement) -> Text { found.time_constant.to_fixed(3) }
+
+pub fn dwell(found: Measurement) -> Text { found.dwell.float_seconds().to_fixed(2) }
 
 fn summary(sweep: Sweep, tally: Tally) -> Text {
   holes = sweep.outcomes.size.with_noun("hole", "holes")
