@@ -54,9 +54,9 @@ None.
   first speed only. However high a later speed takes it, the simulated sensor holds 1 MPa at most, so
   that it still vents in 100 ms.
 - A coefficient is worked out from the pressure before that's rounded.
-- The CSV file is created, empty, before the first run, and stays empty if the program is stopped or
-  the file can't be written. Its lines end in LF, a reason has the report's words, and a hole's name
-  is written as it is, even if a spreadsheet would take it for a formula.
+- The CSV file is created, empty, before the first run, and stays empty if the program is stopped.
+  If it can't be written in full, it's removed. Its lines end in LF, a reason has the report's words,
+  and a hole's name is written as it is, even if a spreadsheet would take it for a formula.
 - Numbers outside these ranges are refused: a run of 1 to 2,000 m, a speed of 0.1 to 25 m/s, an
   acceleration of 0.01 to 10 m/s², a tolerance of 0.5 to 100 Pa, a tube of 0.01 to 100 m with a bore
   of 0.1 to 10 mm, a true pressure within ±100,000 Pa, and a drift within ±500 Pa.

@@ -3,6 +3,7 @@ import cli
 import io
 import system
 import ./coefficient { Density }
+import ./plot_file
 import ./report
 import ./rig { Rig }
 import ./scan { Survey }
@@ -30,6 +31,7 @@ data Options {
   acceleration: Acceleration = 0.5,  // how hard it speeds up and brakes, in m/s^2
   tolerance: Tolerance = 2.0,  // how far off a pressure may be, in Pa
   max_runs: Count?,  // stop after this many runs
+  csv: cli.File?,  // also write the results to this CSV file, which has to be new
   sim_seed: Int = 1,  // chooses the noise, and how each tube differs from its nominal size
   sim_drift: Drift = 60.0,  // how far the sensor's zero moves as it warms up, in Pa
   sim_miss_step: List<Count>,  // the valve doesn't move on its Nth step
@@ -85,6 +87,40 @@ fn Options.faults(self) -> Faults {
 
 fn refuse(message: Str) -> u8 { io.report(2, "towscan: {system.unquoted_line(message)}") }
 
+// A file that this run created. It's empty until the survey is over.
+type NewFile { path: Path, file: io.File }
+
+fn NewFile.create(path: Path) -> NewFile {
+  NewFile { path, file: io.create_new(path, replacing: none) }
+}
+
+// Returns whether all of the text was written.
+fn NewFile.fill(self, text: Str) -> Bool {
+  {
+    @file.add(text)
+    @file.sync()
+    io.sync_parent(@path)
+  } catch e {
+    Log.line("towscan: the CSV file was lost: {e}")
+
+    // Part of the file could pass for all of it, or end in the middle of a number.
+    io.remove(@path) catch problem { Log.line("towscan: part of it may be left: {problem}") }
+    return false
+  }
+
+  true
+}
+
+// Returns whether all of the text was written.
+fn print_report(text: Str) -> Bool {
+  io.write_stdout(text) catch e {
+    Log.line("towscan: the report was lost: {e}")
+    return false
+  }
+
+  true
+}
+
 fn main() -> u8 {
   options = cli.read<Options>("towscan") catch e { return cli.report(e) }
   series = options.towing_speeds() catch e { return refuse(e.message) }
@@ -95,15 +131,25 @@ fn main() -> u8 {
     }
   }
 
+  // This is the last thing that can be refused, so that no refusal leaves a file behind.
+  var csv_file: NewFile? = none
+  if options.csv is some(name) {
+    csv_file = NewFile.create(name.path()) catch e { return io.report(2, "towscan: {e}") }
+  }
+
   settings = scan.Settings { tolerance: options.tolerance, max_runs: options.max_runs }
   survey = with Rig =
       Tank.new(list, options.tow_at(series[0]), options.faults(), options.sim_seed) {
     scan.survey(list.tubes, series, settings)
   }
 
-  io.write_stdout(options.report(list.tubes, survey)) catch e {
-    return io.report(3, "towscan: the report was lost: {e}")
+  // The file goes first, since the report may have to wait for its reader.
+  is_saved = match csv_file {
+    some(file) => file.fill(plot_file.text(list.tubes, survey.sweeps, options.density))
+    none => true
   }
 
+  is_printed = print_report(options.report(list.tubes, survey))
+  if not (is_saved and is_printed) { return 3 }
   if survey.measured_count() == list.tubes.size * series.size { 0 } else { 1 }
 }

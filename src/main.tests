@@ -1,5 +1,6 @@
 // These tests run the real main on a simulated machine.
-import server/scenarios { CommandResult, run_command, start_command }
+import csv
+import server/scenarios { CommandResult, read_file, run_command, start_command, write_file }
 
 const three_tubes: Str = "hole,length_m,bore_mm\nbow,3,0.8\nmid,4,0.8\nstern,6,0.8\n"
 
@@ -247,7 +248,7 @@ const fast_hull: Str = """
 
 test "a series gives a coefficient for each hole at each speed" with scenarios {
   rows = "stem,3,0.8,1980,\nshoulder,3.8,0.8,-610,\nskeg,6,0.8,310,\n"
-  options = "--run-length 60 --speeds 2.0,2.50,3 --tolerance 0.5"
+  options = "--run-length 60 --speeds 2.0,2.50,3 --tolerance 0.5 --csv out.csv"
   expect_report(rows, options, 0, """
     Pressure coefficients, in water of 1000 kg/m^3
     hole       2 m/s  2.5 m/s   3 m/s
@@ -380,7 +381,110 @@ test "a series that can't be towed is refused" with scenarios {
   )
 
   with_tool(() => {
-    result = run_command("tubes.csv --run-length 30 {options}")
+    result = run_command("tubes.csv --run-length 30 --csv out.csv {options}")
     expect result.exit_code == 2 and result.stdout == "" and result.stderr.contains(message)
+    expect read_file("out.csv") is none
+  })
+}
+
+// The rows of out.csv, below its header.
+fn saved_rows() -> List<List<Text>> {
+  rows = csv.rows(read_file("out.csv") else panic("there's no file"), ',')
+  copy rows[1..]
+}
+
+test "the file has the numbers of a single speed's report, which it doesn't change" with scenarios {
+  with_tool(() => {
+    plain = run_command("tubes.csv --run-length 30")
+    expect run_command("tubes.csv --run-length 30 --csv out.csv --density 900") == plain
+    rows = saved_rows()
+    expect rows.size == 3
+    for hole, row in rows {
+      expect plain.stdout.lines()[hole + 1].words().list().join(",")
+        == [0, 2, 4, 5, 6].map(column => row[column]).join(",")
+      [pressure, cp] = row[2..4].filter_map(cell => cell.to_float()) else panic("{row}")
+      expect row[1] == "2" and cp.is_near(pressure / 1800.0, 0.0006)
+    }
+  })
+}
+
+test "a series' report and its file agree, however it ends" with scenarios {
+  options = each("", "--max-runs 1", "--max-runs 2", "--sim-jam-step 1", "--sim-jam-step 31")
+  holes = ["stem", "shoulder", "keel", "skeg"]
+  with_tool(() => {
+    result = run_command(
+      "- --run-length 160 --speeds 4.5,2,3 --csv out.csv {options}",
+      input: "hole,length_m,bore_mm,sim_pressure_pa,sim_blocked_percent\n{fast_hull}",
+    )
+
+    lines = result.stdout.lines()
+    rows = saved_rows()
+    expect rows.size == 12
+    for index, row in rows {
+      [hole, speed, _, cp, _, _, _, blockage, reason] = row else panic("{row}")
+      expect hole == holes[index % 4] and speed == ["4.5", "2", "3"][index / 4]
+      expect lines[2 + index % 4].words().list()[1 + index / 4] == if cp == "" { "-" } else { cp }
+      reasons = lines.filter_map(line => {
+        (speeds, said) = (try line.strip_prefix("  {hole} at ")).cut_text(" m/s: ")
+        if speeds.split_text(", ").has(speed) { said } else { none }
+      })
+
+      expect reasons.size == (if cp == "" { 1 } else { 0 }) and reasons.join("") == reason
+      expect (blockage == "suspected") == result.stdout.contains("\n  {hole}: ")
+      expect (blockage == "not checked")
+        == lines.any(line => line.starts_with("Not checked") and line.contains(hole))
+    }
+  })
+}
+
+test "a file that exists or can't be created is refused, and nothing changes" with scenarios {
+  name = each("out.csv", "tubes.csv", "nowhere/out.csv")
+  with_tool(() => {
+    write_file("out.csv", "yesterday's results")
+    result = run_command("tubes.csv --run-length 60 --csv {name}")
+    expect result.exit_code == 2 and result.stdout == "" and result.stderr.contains(name)
+    expect read_file("out.csv") == "yesterday's results" and read_file("tubes.csv") == three_tubes
+    expect read_file("nowhere/out.csv") is none
+  })
+}
+
+test "a list of tubes that's refused leaves no file" with scenarios {
+  with_tool(() => {
+    expect run_command("{each("-", "x")} --run-length 30 --csv out.csv").exit_code == 2
+    expect read_file("out.csv") is none
+  })
+}
+
+test "of two surveys that name one file at once, one is refused" with scenarios {
+  with_tool(() => {
+    processes = [1, 2].map(speed => {
+      start_command("tubes.csv --run-length 30 --speed {speed} --csv out.csv")
+    })
+
+    codes = processes.map(process => process.wait_for_exit(1m) else -1)
+    expect codes.sorted() == [0, 2]
+    expect saved_rows().map(row => row[1]).join("") == if codes[0] == 0 { "111" } else { "222" }
+  })
+}
+
+test "the file is written though the report is lost" with scenarios {
+  with_tool(() => {
+    process = start_command("tubes.csv --run-length 30 --speeds 1,2 --csv out.csv")
+    process.close_output()
+    expect process.wait_for_exit(1m) == 3 and saved_rows().size == 6
+  })
+}
+
+test "the report is printed though the file is lost, and no part of that is left" with scenarios {
+  with_tool(() => {
+    whole = run_command("tubes.csv --run-length 30 --speeds 1,2")
+    is_full = each(true, false)
+    scenarios.main_host().edit_disk(disk => {
+      if is_full { disk.free_bytes = 100 } else { disk.failing_syncs = 1 }
+    })
+
+    result = run_command("tubes.csv --run-length 30 --speeds 1,2 --csv out.csv")
+    expect result.exit_code == 3 and result.stdout == whole.stdout
+    expect result.stderr.contains("out.csv") and read_file("out.csv") is none
   })
 }
