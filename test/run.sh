@@ -48,10 +48,46 @@ survey_one_run() {
   [ "$(tail -n 1 report)" = "Not checked for blockages: $left" ]
 }
 
+# Surveys three speeds through one slip. The file has to have each hole once at each speed, within
+# 0.5 Pa or else sealed and suspected, and with the coefficient that the report's table has.
+survey_series() {
+  rm -f out.csv
+  code=0
+  "$PROGRAM" tubes.csv --run-length 40 --speeds 2,0.5,3.5 --tolerance 0.5 --sim-drift 500 \
+    --sim-miss-step $((count + 20)) --csv out.csv > report || code=$?
+  [ "$code" = 1 ]
+  awk -F '[ ,]+' -v count="$count" '
+    BEGIN { split("2 0.5 3.5", speeds) }
+    FILENAME == "tubes.csv" { truth[$1] = $4; next }
+    FILENAME == "report" { if (/^p[0-9]/) for (i = 1; i <= 3; i++) table[$1, i] = $(i + 1); next }
+    FNR > 1 {
+      split($0, cell, ",")
+      hole = rows % count + 1
+      sweep = int(rows / count) + 1
+      rows++
+      error = cell[3] - truth[$1] * (cell[2] / 2) ^ 2
+      if ($1 != "p" hole || cell[2] != speeds[sweep]) bad = bad "\n" $0
+      else if (hole % 16 == 0) { if (table[$1, sweep] != "-" || cell[8] != "suspected") bad = bad "\n" $0 }
+      else if (cell[4] != table[$1, sweep] || error ^ 2 > 0.25 || cell[8] != "") bad = bad "\n" $0
+    }
+    END {
+      if (bad == "" && rows == 3 * count) exit 0
+      print rows " rows, with these wrong:" bad
+      exit 1
+    }' tubes.csv report out.csv
+}
+
 for count in 48 2000; do
   tubes "$count" > tubes.csv
   survey 2
   survey 0.5 --tolerance 0.5 --sim-drift 500
   survey 25 --tolerance 25 --sim-drift -500
   survey_one_run
+  survey_series
 done
+
+# A report that can't be written doesn't cost the file.
+code=0
+"$PROGRAM" tubes.csv --run-length 30 --csv kept.csv > /dev/full 2> errors || code=$?
+[ "$code" = 3 ]
+[ "$(wc -l < kept.csv)" = 2001 ]
