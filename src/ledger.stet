@@ -38,9 +38,15 @@ pub spec fn looks_left(entry: Entry) -> Int {
 pub type Ledger { pub readonly entries: List<Entry> }
 
 pub spec fn Ledger.work_left(self) -> Int {
-  claim result >= 0
+  claim 0 <= result <= 2 * @entries.size
 
   @entries.sum(entry => looks_left(entry))
+}
+
+pub spec fn Ledger.has_no_measurement(self) -> Bool {
+  every entry in @entries {
+    not (entry is :done(outcome) and outcome.finding is :measured(_))
+  }
 }
 
 pub fn Ledger.new(holes: Size) -> Ledger {
@@ -69,7 +75,8 @@ pub fn Ledger.record(edit self, hole: Size, entry: Entry) {
 pub fn Ledger.start_again(edit self) {
   claim @entries.size == (old @entries).size
   claim every hole in 0..@entries.size {
-    if (old @entries)[hole] is :done(outcome) and outcome.is_hopeless() {
+    if (old @entries)[hole] is :done(outcome)
+        and outcome.finding is :missed(:no_response | :too_slow) {
       identical(@entries[hole], (old @entries)[hole])
     } else {
       @entries[hole] is :waiting

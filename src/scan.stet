@@ -54,8 +54,10 @@ type Scanner {
   fresh_zero: Zero? = none,  // one that has just closed a lap, and can open the next
   first_to_try: Size = 0,    // just past the last hole that began a lap of this run in vain
   unconfirmed_visits: Size = 0,
-  wasted_runs: Size = 0,  // how many have begun since an entry was last recorded
+  wasted_runs: Size = 0,       // how many have begun since an entry was last recorded
+  stopped_by: Reason? = none,  // why there will be no more runs, at any speed
 }
+  claim @is_within_max_runs()
   claim @ledger.entries.size == @tubes.size
   claim every entry in @ledger.entries { is_from_a_visit(entry) }
 
@@ -66,6 +68,30 @@ spec fn is_from_a_visit(entry: Entry) -> Bool {
 
 spec fn failed_laps() -> Int { Scanner.take_lap.calls.count(call => call.result is none) }
 
+spec fn were_swept_here(sweeps: [Sweep]) -> Bool {
+  every sweep in sweeps {
+    any Scanner.sweep returned made { identical(made, sweep) }
+  }
+}
+
+// A hole that the survey never got to has the reason that it stopped.
+spec fn Sweep.blames_only(self, stopped_by: Reason?) -> Bool {
+  every outcome in @outcomes {
+    if outcome.finding is :missed(reason) and reason is :out_of_runs | :valve_fault {
+      stopped_by == reason
+    }
+  }
+}
+
+// The run that's under way, or else the next, is within the limit.
+spec fn Scanner.is_within_max_runs(self) -> Bool {
+  if @settings.max_runs is some(limit) {
+    @tally.runs + (if @is_launched { 0 } else { 1 }) <= max(limit, 1)
+  } else {
+    true
+  }
+}
+
 data Stop { hole: Size, visit: Visit, had_whole_run: Bool, is_second_look: Bool }
 
 pub fn survey(tubes: [Tube], speeds: [Speed], settings: Settings) -> Survey {
@@ -74,10 +100,8 @@ pub fn survey(tubes: [Tube], speeds: [Speed], settings: Settings) -> Survey {
   claim result.sweeps.size == speeds.size
   claim every index in 0..speeds.size { identical(result.sweeps[index].speed, speeds[index]) }
   claim every sweep in result.sweeps { sweep.outcomes.size == tubes.size }
-  claim every sweep in result.sweeps {
-    any Ledger.outcomes returned outcomes { identical(sweep.outcomes, outcomes) }
-  }
-
+  claim were_swept_here(result.sweeps)
+  claim never uses sensor.watch except [Scanner.sweep]
   claim never uses Ledger.record except [Scanner.take_lap]
 
   // A hole costs two runs at most at each speed, and a misplaced mark one. However the valve
@@ -116,22 +140,96 @@ pub fn survey(tubes: [Tube], speeds: [Speed], settings: Settings) -> Survey {
   claim before sensor.drift_at(_, _, _, tolerance) { identical(tolerance, settings.tolerance) }
 
   var scanner = Scanner { tubes, settings, speed: speeds[0], ledger: Ledger.new(tubes.size) }
-  var stopped_by: Reason? = if valve.find_mark(scanner.ports()) { none } else { :valve_fault }
+  if not valve.find_mark(scanner.ports()) { scanner.stopped_by = :valve_fault }
   var sweeps = List<Sweep>()
-  for speed in speeds {
-    if stopped_by is none { stopped_by = scanner.tow_at(speed) }
-    sweeps.push(Sweep { speed, outcomes: scanner.ledger.outcomes(stopped_by) })
-    scanner.ledger.start_again()
+  for index, speed in speeds {
+    invariant identical(scanner.settings, settings) and scanner.tubes.size == tubes.size
+    invariant sweeps.size == index and were_swept_here(sweeps)
+    invariant every done in 0..index { identical(sweeps[done].speed, speeds[done]) }
+    invariant every sweep in sweeps { sweep.outcomes.size == tubes.size }
+    invariant scanner.tally.runs == Rig.launch.calls.size
+    invariant scanner.tally.misplaced_marks == failed_laps()
+    invariant scanner.tally.runs <= 2 * tubes.size * index + scanner.tally.misplaced_marks
+    invariant scanner.tally.runs <= 20 * tubes.size * index
+    invariant scanner.ledger.has_no_measurement()
+    invariant scanner.stopped_by is not none or scanner.wasted_runs == 0
+    invariant if scanner.stopped_by is none {
+      last Rig.step returned true
+    } else {
+      scanner.may_stop(scanner.stopped_by)
+    }
+
+    invariant every sweep in sweeps { sweep.blames_only(scanner.stopped_by) }
+
+    sweeps.push(scanner.sweep(speed))
   }
 
+  prove 2 * tubes.size * sweeps.size == 2 * tubes.size * speeds.size
+  prove scanner.tally.runs <= 2 * tubes.size * speeds.size + scanner.tally.misplaced_marks
+  prove scanner.tally.runs <= 20 * tubes.size * speeds.size
   Survey { sweeps, tally: scanner.tally }
 }
 
 fn Scanner.ports(self) -> Size { rig.first_hole_port + @tubes.size }
 
+// The tally has the runs and the misplaced marks since `earlier`, and the work called for those
+// runs.
+spec fn Scanner.has_counted_runs(self, earlier: Scanner) -> Bool {
+  @tally.runs == earlier.tally.runs + Rig.launch.calls.size
+    and @tally.misplaced_marks == earlier.tally.misplaced_marks + failed_laps()
+    and Rig.launch.calls.size <= earlier.ledger.work_left() + failed_laps()
+    and Rig.launch.calls.size <= max_wasted_runs * earlier.ledger.work_left()
+}
+
+spec fn Scanner.may_stop(self, reason: Reason?) -> Bool {
+  match reason {
+    none => true
+    some(:out_of_runs) => @settings.max_runs is some(limit) and @tally.runs >= limit
+    some(:valve_fault) => @tally.misplaced_marks >= 5 or valve.find_mark returned false
+    else => false
+  }
+}
+
+// Finds each hole's outcome at this speed, and leaves the ledger ready for the next.
+fn Scanner.sweep(edit self, speed: Speed) -> Sweep {
+  proved require @stopped_by is not none or @wasted_runs == 0
+
+  // What's measured comes from runs that this call launched, at this speed.
+  proved require @ledger.has_no_measurement()
+  claim @ledger.has_no_measurement() and identical(result.speed, speed)
+  claim last Ledger.outcomes returned outcomes and identical(result.outcomes, outcomes)
+  claim before Rig.launch(launched) { identical(launched, speed) }
+  claim before sensor.watch(_, _) { Rig.launch called }
+
+  claim result.outcomes.size == @tubes.size and result.blames_only(@stopped_by)
+  claim @has_counted_runs(old self)
+  claim identical(@settings, old @settings)
+  claim @stopped_by is not none or @wasted_runs == 0
+  claim if @stopped_by is none { valve.is_at_mark_if_it_moved() }
+  claim if old @stopped_by is none and @stopped_by is not none { @may_stop(@stopped_by) }
+  claim if old @stopped_by is not none {
+    @stopped_by == old @stopped_by and Rig.launch.calls.size == 0
+  }
+
+  if @stopped_by is none { @stopped_by = @tow_at(speed) }
+  outcomes = @ledger.outcomes(@stopped_by)
+  @ledger.start_again()
+  Sweep { speed, outcomes }
+}
+
 // Visits the holes that are waiting, in runs of their own. Returns why it stopped with some still
 // waiting, if it did.
 fn Scanner.tow_at(edit self, speed: Speed) -> Reason? {
+  proved require @wasted_runs == 0
+  claim @has_counted_runs(old self)
+  claim @may_stop(result)
+  claim identical(@settings, old @settings)
+  claim if result is none {
+    @ledger.entries.all(entry => entry is :done(_)) and @wasted_runs == 0
+  }
+
+  claim if result is none { valve.is_at_mark_if_it_moved() }
+
   if @ledger.is_complete() { return none }
   if @is_launched {
     sensor.wait_until_at_rest()
@@ -144,6 +242,14 @@ fn Scanner.tow_at(edit self, speed: Speed) -> Reason? {
 
 // Brings the carriage back from the end of a run, or returns why there won't be another.
 fn Scanner.prepare_next_run(edit self) -> Reason? {
+  claim identical(@ledger, old @ledger) and @wasted_runs == old @wasted_runs
+  claim match result {
+    none => not @is_launched and @wasted_runs < max_wasted_runs
+    some(:out_of_runs) => @settings.max_runs is some(limit) and @tally.runs >= limit
+    some(:valve_fault) => @wasted_runs >= max_wasted_runs
+    else => false
+  }
+
   if @settings.max_runs is some(limit) and @tally.runs >= limit { return :out_of_runs }
   if @wasted_runs >= max_wasted_runs { return :valve_fault }
   Rig.return_carriage()
@@ -155,18 +261,16 @@ fn Scanner.prepare_next_run(edit self) -> Reason? {
 
 // The valve has to be at the mark.
 fn Scanner.take_laps(edit self) -> Reason? {
-  proved require not @is_launched and @wasted_runs == 0 and @tally.runs == 0
-  claim @tally.runs == Rig.launch.calls.size
-  claim @tally.misplaced_marks == old @tally.misplaced_marks + failed_laps()
-  claim @tally.runs <= (old @ledger).work_left() + @tally.misplaced_marks
-  claim @tally.runs <= max_wasted_runs * (old @ledger).work_left()
-  claim if old @settings.max_runs is some(limit) { @tally.runs <= max(limit, 1) }
-  claim match result {
-    none => @ledger.entries.all(entry => entry is :done(_))
-    some(:out_of_runs) => old @settings.max_runs is some(limit) and @tally.runs >= limit
-    some(:valve_fault) => @tally.misplaced_marks >= 5 or valve.find_mark returned false
-    else => false
+  proved require not @is_launched and @wasted_runs == 0
+  claim terminates
+  claim @has_counted_runs(old self)
+  claim @may_stop(result)
+  claim identical(@settings, old @settings)
+  claim if result is none {
+    @ledger.entries.all(entry => entry is :done(_)) and @wasted_runs == 0
   }
+
+  claim if result is none { valve.is_at_mark_if_it_moved() }
 
   var bad_laps = 0, laps_in_run = 0
   while not @ledger.is_complete() {
@@ -180,17 +284,16 @@ fn Scanner.take_laps(edit self) -> Reason? {
 
     spec work_done = (old @ledger).work_left() - @ledger.work_left()
 
-    invariant identical(@settings, old @settings) and @tally.runs == Rig.launch.calls.size
+    invariant identical(@settings, old @settings)
+    invariant @tally.runs == old @tally.runs + Rig.launch.calls.size
+    invariant valve.is_at_mark_if_it_moved()
     invariant @tally.misplaced_marks == old @tally.misplaced_marks + failed_laps()
     invariant 0 <= bad_laps < max_bad_laps and bad_laps <= @tally.misplaced_marks
     invariant @wasted_runs <= @tally.misplaced_marks
     invariant @wasted_runs + (if @is_launched { 0 } else { 1 }) <= max_wasted_runs
-    invariant @tally.runs <= work_done + @tally.misplaced_marks
-    invariant @tally.runs <= max_wasted_runs * work_done + @wasted_runs
+    invariant Rig.launch.calls.size <= work_done + failed_laps()
+    invariant Rig.launch.calls.size <= max_wasted_runs * work_done + @wasted_runs
     invariant @wasted_runs == 0 or @ledger.work_left() > 0
-    invariant if @settings.max_runs is some(limit) {
-      @tally.runs + (if @is_launched { 0 } else { 1 }) <= max(limit, 1)
-    }
 
     if @is_launched and Rig.motion() is :at_rest {
       if @prepare_next_run() is some(reason) { return reason }
@@ -335,6 +438,7 @@ fn Scanner.visit_holes(edit self, edit turn: Turn, opening: Zero) -> List<Stop> 
 
   var stops = List<Stop>()
   loop {
+    invariant Rig.step.calls.size == turn.steps - old turn.steps
     invariant turn.steps == turn.ports or valve.marks_seen() == 0
     invariant @has_counted_launches(old self)
       and @wasted_runs == old @wasted_runs + Rig.launch.calls.size
@@ -414,6 +518,8 @@ fn Scanner.stop_at(edit self, hole: Size) -> Stop {
 }
 
 fn Scanner.launch(edit self) {
+  proved require not @is_launched
+
   Rig.launch(@speed)
   @is_launched = true
   @tally.runs += 1

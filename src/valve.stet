@@ -13,6 +13,10 @@ pub fn Turn.new(ports: Size) -> Turn { Turn { ports } }
 // How many of the steps so far showed the mark.
 pub spec fn marks_seen() -> Int { Rig.step.calls.count(call => call.result == true) }
 
+pub spec fn is_at_mark_if_it_moved() -> Bool {
+  Rig.step never called or last Rig.step returned true
+}
+
 pub fn Turn.advance_to(edit self, port: Size) {
   require @steps < port <= @ports
   claim @ports == old @ports
