@@ -49,6 +49,13 @@ pub spec fn Ledger.has_no_measurement(self) -> Bool {
   }
 }
 
+// Each hole that was done in the `earlier` ledger has the same outcome in this one.
+pub spec fn Ledger.keeps_all_of(self, earlier: Ledger) -> Bool {
+  @entries.size == earlier.entries.size and every hole in 0..@entries.size {
+    earlier.entries[hole] is not :done(_) or identical(@entries[hole], earlier.entries[hole])
+  }
+}
+
 pub fn Ledger.new(holes: Size) -> Ledger {
   claim result.entries.size == holes and result.entries.all(entry => entry is :waiting)
   claim result.work_left() == 2 * holes

@@ -122,6 +122,18 @@ fn print_report(text: Str) -> Bool {
 }
 
 fn main() -> u8 {
+  // A refusal comes before the survey, and leaves no file. The only file that's ever written or
+  // removed is one that this run created.
+  claim if result == 2 { scan.survey never called and not NewFile.create returned _ }
+  claim before NewFile.create(_) { scan.survey never called }
+  claim never uses files except [read_tubes, NewFile.create, NewFile.fill]
+  claim before NewFile.fill(_, _) { NewFile.create returned _ }
+
+  // Losing the report or the file doesn't cost the other.
+  claim after scan.survey(_, _, _) returned _ { print_report called }
+  claim after NewFile.create(_) returned _ { NewFile.fill called }
+  claim if print_report returned false or NewFile.fill returned false { result == 3 }
+
   options = cli.read<Options>("towscan") catch e { return cli.report(e) }
   series = options.towing_speeds() catch e { return refuse(e.message) }
   list = read_tubes(options.file) catch e {

@@ -74,6 +74,27 @@ spec fn were_swept_here(sweeps: [Sweep]) -> Bool {
   }
 }
 
+spec fn has_given_up(outcome: Outcome) -> Bool {
+  outcome.finding is :missed(:no_response | :too_slow)
+}
+
+spec fn Sweep.follows(self, earlier: Sweep) -> Bool {
+  @outcomes.size == earlier.outcomes.size and every hole in 0..@outcomes.size {
+    not has_given_up(earlier.outcomes[hole]) or identical(@outcomes[hole], earlier.outcomes[hole])
+  }
+}
+
+// The holes that this sweep gave up on are done, and all the others are waiting.
+spec fn Sweep.leaves(self, ledger: Ledger) -> Bool {
+  @outcomes.size == ledger.entries.size and every hole in 0..@outcomes.size {
+    if has_given_up(@outcomes[hole]) {
+      ledger.entries[hole] is :done(outcome) and identical(outcome, @outcomes[hole])
+    } else {
+      ledger.entries[hole] is :waiting
+    }
+  }
+}
+
 // A hole that the survey never got to has the reason that it stopped.
 spec fn Sweep.blames_only(self, stopped_by: Reason?) -> Bool {
   every outcome in @outcomes {
@@ -103,6 +124,11 @@ pub fn survey(tubes: [Tube], speeds: [Speed], settings: Settings) -> Survey {
   claim were_swept_here(result.sweeps)
   claim never uses sensor.watch except [Scanner.sweep]
   claim never uses Ledger.record except [Scanner.take_lap]
+
+  // A tube that didn't respond or was far too slow keeps that outcome from each speed to the next.
+  claim every index in 1..result.sweeps.size {
+    result.sweeps[index].follows(result.sweeps[index - 1])
+  }
 
   // A hole costs two runs at most at each speed, and a misplaced mark one. However the valve
   // behaves, the runs have a limit.
@@ -152,6 +178,9 @@ pub fn survey(tubes: [Tube], speeds: [Speed], settings: Settings) -> Survey {
     invariant scanner.tally.runs <= 2 * tubes.size * index + scanner.tally.misplaced_marks
     invariant scanner.tally.runs <= 20 * tubes.size * index
     invariant scanner.ledger.has_no_measurement()
+    invariant index == 0 or sweeps[index - 1].leaves(scanner.ledger)
+    invariant every later in 1..index { sweeps[later].follows(sweeps[later - 1]) }
+    invariant scanner.stopped_by is none | some(:out_of_runs | :valve_fault)
     invariant scanner.stopped_by is not none or scanner.wasted_runs == 0
     invariant if scanner.stopped_by is none {
       last Rig.step returned true
@@ -193,6 +222,7 @@ spec fn Scanner.may_stop(self, reason: Reason?) -> Bool {
 // Finds each hole's outcome at this speed, and leaves the ledger ready for the next.
 fn Scanner.sweep(edit self, speed: Speed) -> Sweep {
   proved require @stopped_by is not none or @wasted_runs == 0
+  proved require @stopped_by is none | some(:out_of_runs | :valve_fault)
 
   // What's measured comes from runs that this call launched, at this speed.
   proved require @ledger.has_no_measurement()
@@ -201,6 +231,18 @@ fn Scanner.sweep(edit self, speed: Speed) -> Sweep {
   claim before Rig.launch(launched) { identical(launched, speed) }
   claim before sensor.watch(_, _) { Rig.launch called }
 
+  // A hole that's done already isn't visited, and keeps its outcome.
+  claim before Scanner.stop_at(_, hole) {
+    hole < (old @ledger).entries.size and (old @ledger).entries[hole] is not :done(_)
+  }
+
+  claim every hole in 0..(old @ledger).entries.size {
+    if (old @ledger).entries[hole] is :done(outcome) { identical(result.outcomes[hole], outcome) }
+  }
+
+  claim result.leaves(@ledger)
+
+  claim @stopped_by is none | some(:out_of_runs | :valve_fault)
   claim result.outcomes.size == @tubes.size and result.blames_only(@stopped_by)
   claim @has_counted_runs(old self)
   claim identical(@settings, old @settings)
@@ -223,6 +265,8 @@ fn Scanner.tow_at(edit self, speed: Speed) -> Reason? {
   proved require @wasted_runs == 0
   claim @has_counted_runs(old self)
   claim @may_stop(result)
+  claim result is none | some(:out_of_runs | :valve_fault)
+  claim @ledger.keeps_all_of(old @ledger)
   claim identical(@settings, old @settings)
   claim if result is none {
     @ledger.entries.all(entry => entry is :done(_)) and @wasted_runs == 0
@@ -265,6 +309,8 @@ fn Scanner.take_laps(edit self) -> Reason? {
   claim terminates
   claim @has_counted_runs(old self)
   claim @may_stop(result)
+  claim result is none | some(:out_of_runs | :valve_fault)
+  claim @ledger.keeps_all_of(old @ledger)
   claim identical(@settings, old @settings)
   claim if result is none {
     @ledger.entries.all(entry => entry is :done(_)) and @wasted_runs == 0
@@ -287,6 +333,7 @@ fn Scanner.take_laps(edit self) -> Reason? {
     invariant identical(@settings, old @settings)
     invariant @tally.runs == old @tally.runs + Rig.launch.calls.size
     invariant valve.is_at_mark_if_it_moved()
+    invariant @ledger.keeps_all_of(old @ledger)
     invariant @tally.misplaced_marks == old @tally.misplaced_marks + failed_laps()
     invariant 0 <= bad_laps < max_bad_laps and bad_laps <= @tally.misplaced_marks
     invariant @wasted_runs <= @tally.misplaced_marks
@@ -345,6 +392,7 @@ fn Scanner.take_lap(edit self) {
 
   // A misplaced mark leaves every hole as it was at the last good one.
   claim if fails { identical(@ledger, old @ledger) }
+  claim @ledger.keeps_all_of(old @ledger)
 
   // Each hole is read after the number of steps that leads to its port.
   claim before Scanner.stop_at(_, hole) { Rig.step.calls.size == rig.first_hole_port + hole }
@@ -383,6 +431,7 @@ fn Scanner.take_lap(edit self) {
   spec wasted_runs = @wasted_runs
   for index, stop in stops {
     invariant @ledger.entries.size == @tubes.size
+    invariant @ledger.keeps_all_of(old @ledger)
     invariant every entry in @ledger.entries { is_from_a_visit(entry) }
     invariant every later in index..stops.size { stops[later].suits(@ledger) }
     invariant @ledger.work_left() <= (old @ledger).work_left()
