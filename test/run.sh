@@ -67,8 +67,9 @@ survey_series() {
       rows++
       error = cell[3] - truth[$1] * (cell[2] / 2) ^ 2
       if ($1 != "p" hole || cell[2] != speeds[sweep]) bad = bad "\n" $0
-      else if (hole % 16 == 0) { if (table[$1, sweep] != "-" || cell[8] != "suspected") bad = bad "\n" $0 }
-      else if (cell[4] != table[$1, sweep] || error ^ 2 > 0.25 || cell[8] != "") bad = bad "\n" $0
+      else if (hole % 16 == 0) {
+        if (table[$1, sweep] != "-" || cell[8] != "suspected") bad = bad "\n" $0
+      } else if (cell[4] != table[$1, sweep] || error ^ 2 > 0.25 || cell[8] != "") bad = bad "\n" $0
     }
     END {
       if (bad == "" && rows == 3 * count) exit 0
