@@ -1,7 +1,13 @@
 # Notes
 
 ## Open questions
-None.
+1. Should a hole that's skipped at every speed cost the survey its all-clear? The ticket on top
+   speeds says that an otherwise clean survey still gets it, but nothing has looked at that tube, and
+   it may be sealed. Rules 7 and 8 are kept: it's named as not checked, and the exit code is still 0.
+   With `--speed`, that goes for any skipped hole.
+2. Which reason should a tube have above its top speed, if it didn't respond or was far too slow at
+   an earlier speed? That ticket says "above its top speed", and rule 10 says the earlier reason.
+   Rule 10 is kept.
 
 ## Rules that must always hold
 1. Every hole is reported exactly once for each speed, as measured or with a reason it wasn't, and
@@ -20,8 +26,12 @@ None.
    suspected, or as not checked. No hole that was measured at any speed is named as not checked.
 9. A tube that's suspected at one speed stays suspected, whatever later speeds show.
 10. A tube that didn't respond or was far too slow is never visited again, and keeps that reason at
-    every later speed.
+    every later speed, even one above its top speed.
 11. A refusal comes before the first run, and creates or changes no file.
+12. Unless the valve slips, it never stops at a hole in a run that's faster than that hole's top
+    speed.
+13. If no speed is above any hole's top speed, the report, the CSV file and the exit code are just as
+    they are without the column `max_speed_m_s`.
 
 ## Other rules
 - The valve turns one way, at 20 ms a step, and the sensor is shut off while it turns. The tubes are
@@ -53,6 +63,8 @@ None.
 - Spaces around a speed in `--speeds` are ignored. The range of `sim_pressure_pa` applies at the
   first speed only. However high a later speed takes it, the simulated sensor holds 1 MPa at most, so
   that it still vents in 100 ms.
+- A speed at which every hole is skipped is still refused if the run is too short for it. If it's
+  the first speed, it's still the one that `sim_pressure_pa` is given at.
 - A coefficient is worked out from the pressure before that's rounded.
 - The CSV file is created, empty, before the first run, and stays empty if the program is stopped.
   If it can't be written in full, it's removed. Its lines end in LF, a reason has the report's words,
