@@ -1,4 +1,6 @@
 // Keeps one entry for each hole, so that none can be lost or reported twice.
+import ./tow { Speed }
+import ./tubes { Tube }
 
 // Why a hole wasn't measured.
 pub table Reason | explanation: Str {
@@ -10,6 +12,7 @@ pub table Reason | explanation: Str {
   drift_unknown  | "the zero couldn't be read near enough in time"
   out_of_runs    | "no runs were left"
   valve_fault    | "the valve failed"
+  skipped        | "above its top speed"
 }
 
 pub data Measurement { pressure: F64, time_constant: F64, dwell: Duration, run: Size }
@@ -76,6 +79,18 @@ pub fn Ledger.record(edit self, hole: Size, entry: Entry) {
   }
 
   @entries[hole] = entry
+}
+
+// Marks the holes that this speed is too fast for as done, so that no lap stops at them. A hopeless
+// tube is done already, and keeps its own reason.
+pub fn Ledger.skip_holes(edit self, tubes: [Tube], speed: Speed) {
+  require tubes.size == @entries.size
+
+  for hole, tube in tubes {
+    if tube.top_speed is some(top) and speed > top and @entries[hole] is not :done(_) {
+      @entries[hole] = :done(Outcome { finding: :missed(:skipped) })
+    }
+  }
 }
 
 // Makes each hole wait for the next speed, unless its tube is hopeless.

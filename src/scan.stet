@@ -253,6 +253,7 @@ fn Scanner.sweep(edit self, speed: Speed) -> Sweep {
     @stopped_by == old @stopped_by and Rig.launch.calls.size == 0
   }
 
+  @ledger.skip_holes(@tubes, speed)
   if @stopped_by is none { @stopped_by = @tow_at(speed) }
   outcomes = @ledger.outcomes(@stopped_by)
   @ledger.start_again()

@@ -2,9 +2,14 @@
 import csv
 import math { pi }
 import unicode
+import ./tow { Speed }
 
 // The scanner is given only this, and never the hidden truth about the tube.
-pub data Tube { hole: Text, time_constant: F64 }  // in seconds, if the tube is clear
+pub data Tube {
+  hole: Text,
+  time_constant: F64,        // in seconds, if the tube is clear
+  top_speed: Speed? = none,  // the hole is skipped at any speed above this
+}
 
 // What only the simulator knows about a tube.
 pub data Truth { pressure: F64? = none, blocked_percent: F64 = 0.0 }
