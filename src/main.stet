@@ -20,8 +20,9 @@ type Count = Int where it >= 1, "must be at least 1"
 type Drift = F64 where -500.0 <= it <= 500.0, "must be from -500 to 500"
 
 // Measures a towed hull's pressures through a simulated scanning valve. TUBES is a CSV file, or -
-// for standard input, with the columns hole, length_m and bore_mm, and optionally sim_pressure_pa
-// and sim_blocked_percent.
+// for standard input, with the columns hole, length_m and bore_mm, and optionally max_speed_m_s,
+// sim_pressure_pa and sim_blocked_percent. max_speed_m_s is a hole's top speed, from 0.1 to 25 m/s,
+// or empty for no limit. At any speed above that, the hole is skipped.
 data Options {
   file: cli.FileOrDash,
   run_length: Meters,  // how far the carriage travels in a run, in meters
@@ -163,5 +164,5 @@ fn main() -> u8 {
 
   is_printed = print_report(options.report(list.tubes, survey))
   if not (is_saved and is_printed) { return 3 }
-  if survey.measured_count() == list.tubes.size * series.size { 0 } else { 1 }
+  if survey.is_all_measured_or_skipped() { 0 } else { 1 }
 }

@@ -44,6 +44,12 @@ pub fn Sweep.measured_count(self) -> Size {
 
 pub fn Survey.measured_count(self) -> Int { @sweeps.sum(sweep => sweep.measured_count()) }
 
+pub fn Survey.is_all_measured_or_skipped(self) -> Bool {
+  @sweeps.all(sweep => {
+    sweep.outcomes.all(outcome => outcome.finding is :measured(_) | :missed(:skipped))
+  })
+}
+
 type Scanner {
   tubes: List<Tube>,
   settings: Settings,

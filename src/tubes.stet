@@ -23,6 +23,7 @@ data Row {
   hole: Text,
   length_m: F64,
   bore_mm: F64,
+  max_speed_m_s: F64?,
   sim_pressure_pa: F64?,
   sim_blocked_percent: F64?,
 }
@@ -67,7 +68,7 @@ fn parse_rows(text: Str) -> TubeList {
   }
 
   options = csv.RecordOptions {
-    allow_missing: ["sim_pressure_pa", "sim_blocked_percent"],
+    allow_missing: ["max_speed_m_s", "sim_pressure_pa", "sim_blocked_percent"],
     trim_cells: true,
   }
 
@@ -81,7 +82,12 @@ fn parse_rows(text: Str) -> TubeList {
     }
 
     names.add(key)
-    tubes.push(Tube { hole: row.hole, time_constant: time_constant(row.length_m, row.bore_mm) })
+    tubes.push(Tube {
+      hole: row.hole,
+      time_constant: time_constant(row.length_m, row.bore_mm),
+      top_speed: row.max_speed_m_s.map(speed => Speed(speed)),
+    })
+
     truths.push(Truth {
       pressure: row.sim_pressure_pa,
       blocked_percent: row.sim_blocked_percent else 0.0,
@@ -99,6 +105,10 @@ fn Row.problem(self) -> Text? {
 
   if not (0.01 <= @length_m <= 100.0) { return "length_m must be from 0.01 to 100" }
   if not (0.1 <= @bore_mm <= 10.0) { return "bore_mm must be from 0.1 to 10" }
+  if @max_speed_m_s is some(speed) and Speed.of(speed) is none {
+    return "max_speed_m_s must be from 0.1 to 25"
+  }
+
   if @sim_pressure_pa is some(pressure) and not (pressure.abs() <= 100_000.0) {
     return "sim_pressure_pa must be from -100000 to 100000"
   }

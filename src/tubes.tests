@@ -44,3 +44,23 @@ test "a file that isn't a list of tubes is refused" {
   expect complaint("{header}bow,{each("long", "NaN")},1,,\n").contains("length_m")
   expect complaint("{header}bow,3\n").contains("line 2")
 }
+
+const speed_header: Str = "hole,length_m,bore_mm,max_speed_m_s\n"
+
+test "a top speed may be anywhere in its range, empty or left out" {
+  list = parse("{speed_header}a,3,1,0.1\nb,3,1, 2.50\nc,3,1,25\nd,3,1,\ne,3,1, \n")
+  expect list.tubes.map(tube => tube.top_speed) == [0.1, 2.5, 25.0, none, none]
+  expect parse("{header}bow,3,1,,\n").tubes[0].top_speed is none
+}
+
+test "any other top speed is refused with its line" {
+  rows = "{speed_header}bow,3,1,4\nstern,3,1,"
+  for speed in ["0", "-2", "0.099", "25.01"] {
+    expect complaint("{rows}{speed}\n") == "line 3: max_speed_m_s must be from 0.1 to 25"
+  }
+
+  for cell in ["fast", "2 m/s", "-", "NaN", "inf", "1e999", "\"2,5\""] {
+    message = complaint("{rows}{cell}\n")
+    expect message.contains("line 3") and message.contains("max_speed_m_s")
+  }
+}
