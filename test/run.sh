@@ -78,6 +78,29 @@ survey_series() {
     }' tubes.csv report out.csv
 }
 
+# Gives the holes top speeds, and surveys four speeds through one slip. A hole has to be skipped just
+# where it's too fast, and elsewhere within 0.5 Pa. The sealed tubes are among those that are always
+# skipped, so they aren't checked, and the exit code is 0.
+survey_with_top_speeds() {
+  rm -f out.csv
+  awk '{ print $0 "," (NR == 1 ? "max_speed_m_s" : (NR - 1) % 4 + 0.25) }' tubes.csv > limited.csv
+  "$PROGRAM" limited.csv --run-length 40 --speeds 2,3.5,0.5,3.25 --tolerance 0.5 --sim-drift 500 \
+    --sim-miss-step $((count + 20)) --csv out.csv > report
+  awk -F , -v count="$count" '
+    NR == FNR { truth[$1] = $4; top[$1] = $6; next }
+    FNR > 1 {
+      if ($1 != "p" (rows++ % count + 1)) bad = bad "\n" $0
+      else if ($8 != (top[$1] < 0.5 ? "not checked" : "")) bad = bad "\n" $0
+      else if ($2 > top[$1]) { if ($3 != "" || $9 != "above its top speed") bad = bad "\n" $0 }
+      else if ($3 == "" || ($3 - truth[$1] * ($2 / 2) ^ 2) ^ 2 > 0.25) bad = bad "\n" $0
+    }
+    END {
+      if (bad == "" && rows == 4 * count) exit 0
+      print rows " rows, with these wrong:" bad
+      exit 1
+    }' limited.csv out.csv
+}
+
 for count in 48 2000; do
   tubes "$count" > tubes.csv
   survey 2
@@ -85,6 +108,7 @@ for count in 48 2000; do
   survey 25 --tolerance 25 --sim-drift -500
   survey_one_run
   survey_series
+  survey_with_top_speeds
 done
 
 # A report that can't be written doesn't cost the file.
