@@ -38,6 +38,10 @@ pub spec fn looks_left(entry: Entry) -> Int {
   }
 }
 
+pub spec fn is_skipped(entry: Entry) -> Bool {
+  entry is :done(outcome) and outcome.finding is :missed(:skipped)
+}
+
 pub type Ledger { pub readonly entries: List<Entry> }
 
 pub spec fn Ledger.work_left(self) -> Int {
@@ -52,10 +56,15 @@ pub spec fn Ledger.has_no_measurement(self) -> Bool {
   }
 }
 
-// Each hole that was done in the `earlier` ledger has the same outcome in this one.
+// Each hole that was done in the `earlier` ledger has the same outcome in this one, and no other
+// has been skipped since.
 pub spec fn Ledger.keeps_all_of(self, earlier: Ledger) -> Bool {
   @entries.size == earlier.entries.size and every hole in 0..@entries.size {
-    earlier.entries[hole] is not :done(_) or identical(@entries[hole], earlier.entries[hole])
+    if earlier.entries[hole] is :done(_) {
+      identical(@entries[hole], earlier.entries[hole])
+    } else {
+      not is_skipped(@entries[hole])
+    }
   }
 }
 
@@ -85,6 +94,14 @@ pub fn Ledger.record(edit self, hole: Size, entry: Entry) {
 // tube is done already, and keeps its own reason.
 pub fn Ledger.skip_holes(edit self, tubes: [Tube], speed: Speed) {
   require tubes.size == @entries.size
+  claim @entries.size == (old @entries).size and @work_left() <= (old self).work_left()
+  claim every hole in 0..@entries.size {
+    if (old @entries)[hole] is :done(_) or tubes[hole].allows(speed) {
+      identical(@entries[hole], (old @entries)[hole])
+    } else {
+      is_skipped(@entries[hole])
+    }
+  }
 
   for hole, tube in tubes {
     if tube.top_speed is some(top) and speed > top and @entries[hole] is not :done(_) {

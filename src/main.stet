@@ -122,6 +122,12 @@ fn print_report(text: Str) -> Bool {
   true
 }
 
+spec fn has_a_gap(survey: Survey) -> Bool {
+  any sweep in survey.sweeps {
+    any outcome in sweep.outcomes { outcome.finding is :missed(reason) and reason != :skipped }
+  }
+}
+
 fn main() -> u8 {
   // A refusal comes before the survey, and leaves no file. The only file that's ever written or
   // removed is one that this run created.
@@ -134,6 +140,13 @@ fn main() -> u8 {
   claim after scan.survey(_, _, _) returned _ { print_report called }
   claim after NewFile.create(_) returned _ { NewFile.fill called }
   claim if print_report returned false or NewFile.fill returned false { result == 3 }
+
+  // Otherwise a survey fails just when it missed a hole that wasn't skipped.
+  claim if not (print_report returned false or NewFile.fill returned false) {
+    every scan.survey returned found {
+      result == if has_a_gap(found) { 1 } else { 0 }
+    }
+  }
 
   options = cli.read<Options>("towscan") catch e { return cli.report(e) }
   series = options.towing_speeds() catch e { return refuse(e.message) }

@@ -1,7 +1,7 @@
 // Runs the survey, a speed and a lap at a time. A lap is one turn of the valve: it leaves the zero
 // port, stops at some holes, and comes round to the mark and the zero port again. What it saw goes
 // in the ledger only then, so a misplaced mark leaves those holes waiting for another lap.
-import ./ledger { Entry, Ledger, Measurement, Outcome, Reason, looks_left }
+import ./ledger { Entry, Ledger, Measurement, Outcome, Reason, is_skipped, looks_left }
 import ./plan
 import ./rig { Rig }
 import ./sensor { Visit, Zero }
@@ -84,6 +84,12 @@ spec fn has_given_up(outcome: Outcome) -> Bool {
   outcome.finding is :missed(:no_response | :too_slow)
 }
 
+spec fn carries_only_given_up(ledger: Ledger) -> Bool {
+  every entry in ledger.entries {
+    if entry is :done(outcome) { has_given_up(outcome) }
+  }
+}
+
 spec fn Sweep.follows(self, earlier: Sweep) -> Bool {
   @outcomes.size == earlier.outcomes.size and every hole in 0..@outcomes.size {
     not has_given_up(earlier.outcomes[hole]) or identical(@outcomes[hole], earlier.outcomes[hole])
@@ -107,6 +113,14 @@ spec fn Sweep.blames_only(self, stopped_by: Reason?) -> Bool {
     if outcome.finding is :missed(reason) and reason is :out_of_runs | :valve_fault {
       stopped_by == reason
     }
+  }
+}
+
+// Apart from the tubes that were given up, it skipped just the holes that it was too fast for.
+spec fn Sweep.heeds_top_speeds(self, tubes: [Tube]) -> Bool {
+  @outcomes.size == tubes.size and every hole in 0..tubes.size {
+    has_given_up(@outcomes[hole])
+      or (@outcomes[hole].finding is :missed(:skipped)) != tubes[hole].allows(@speed)
   }
 }
 
@@ -135,6 +149,10 @@ pub fn survey(tubes: [Tube], speeds: [Speed], settings: Settings) -> Survey {
   claim every index in 1..result.sweeps.size {
     result.sweeps[index].follows(result.sweeps[index - 1])
   }
+
+  // A hole is skipped above its top speed, whatever has stopped the survey, and at no other speed.
+  claim every sweep in result.sweeps { sweep.heeds_top_speeds(tubes) }
+  claim before Scanner.sweep(sweeper, _) { identical(sweeper.tubes[..], tubes) }
 
   // A hole costs two runs at most at each speed, and a misplaced mark one. However the valve
   // behaves, the runs have a limit.
@@ -176,14 +194,16 @@ pub fn survey(tubes: [Tube], speeds: [Speed], settings: Settings) -> Survey {
   var sweeps = List<Sweep>()
   for index, speed in speeds {
     invariant identical(scanner.settings, settings) and scanner.tubes.size == tubes.size
+    invariant identical(scanner.tubes[..], tubes)
     invariant sweeps.size == index and were_swept_here(sweeps)
     invariant every done in 0..index { identical(sweeps[done].speed, speeds[done]) }
     invariant every sweep in sweeps { sweep.outcomes.size == tubes.size }
+    invariant every sweep in sweeps { sweep.heeds_top_speeds(tubes) }
     invariant scanner.tally.runs == Rig.launch.calls.size
     invariant scanner.tally.misplaced_marks == failed_laps()
     invariant scanner.tally.runs <= 2 * tubes.size * index + scanner.tally.misplaced_marks
     invariant scanner.tally.runs <= 20 * tubes.size * index
-    invariant scanner.ledger.has_no_measurement()
+    invariant scanner.ledger.has_no_measurement() and carries_only_given_up(scanner.ledger)
     invariant index == 0 or sweeps[index - 1].leaves(scanner.ledger)
     invariant every later in 1..index { sweeps[later].follows(sweeps[later - 1]) }
     invariant scanner.stopped_by is none | some(:out_of_runs | :valve_fault)
@@ -247,6 +267,16 @@ fn Scanner.sweep(edit self, speed: Speed) -> Sweep {
   }
 
   claim result.leaves(@ledger)
+
+  // The valve never stops at a hole that these runs are too fast for.
+  claim before Scanner.stop_at(_, hole) {
+    hole < (old @tubes).size and (old @tubes)[hole].allows(speed)
+  }
+
+  // A hole that was skipped at the last speed isn't skipped at this one for that reason.
+  proved require carries_only_given_up(@ledger)
+  claim carries_only_given_up(@ledger)
+  claim result.heeds_top_speeds(@tubes) and identical(@tubes, old @tubes)
 
   claim @stopped_by is none | some(:out_of_runs | :valve_fault)
   claim result.outcomes.size == @tubes.size and result.blames_only(@stopped_by)
@@ -587,6 +617,7 @@ fn Scanner.launch(edit self) {
 fn Stop.entry(self, opening: Zero, closing: Zero, run: Size, tolerance: Tolerance) -> Entry? {
   claim if @visit.ending is :interrupted and not @had_whole_run { result is none }
   claim if @had_whole_run { result is not none }
+  claim if result is some(entry) { not is_skipped(entry) }
   claim if result is some(:done(outcome)) and outcome.finding is :missed(reason) {
     @had_whole_run or reason is not :run_too_short | :drift_unknown
   }

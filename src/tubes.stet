@@ -11,6 +11,10 @@ pub data Tube {
   top_speed: Speed? = none,  // the hole is skipped at any speed above this
 }
 
+pub spec fn Tube.allows(self, speed: Speed) -> Bool {
+  if @top_speed is some(top) { speed <= top } else { true }
+}
+
 // What only the simulator knows about a tube.
 pub data Truth { pressure: F64? = none, blocked_percent: F64 = 0.0 }
 
