@@ -3,6 +3,7 @@ import cli
 import io
 import system
 import ./coefficient { Density }
+import ./new_file { NewFile }
 import ./plot_file
 import ./report
 import ./rig { Rig }
@@ -87,30 +88,6 @@ fn Options.faults(self) -> Faults {
 }
 
 fn refuse(message: Str) -> u8 { io.report(2, "towscan: {system.unquoted_line(message)}") }
-
-// A file that this run created. It's empty until the survey is over.
-type NewFile { path: Path, file: io.File }
-
-fn NewFile.create(path: Path) -> NewFile {
-  NewFile { path, file: io.create_new(path, replacing: none) }
-}
-
-// Returns whether all of the text was written.
-fn NewFile.fill(self, text: Str) -> Bool {
-  {
-    @file.add(text)
-    @file.sync()
-    io.sync_parent(@path)
-  } catch e {
-    Log.line("towscan: the CSV file was lost: {e}")
-
-    // Part of the file could pass for all of it, or end in the middle of a number.
-    io.remove(@path) catch problem { Log.line("towscan: part of it may be left: {problem}") }
-    return false
-  }
-
-  true
-}
 
 // Returns whether all of the text was written.
 fn print_report(text: Str) -> Bool {
