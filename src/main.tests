@@ -1,5 +1,7 @@
 // These tests run the real main on a simulated machine.
 import csv
+import io
+import sim
 import server/scenarios { CommandResult, read_file, run_command, start_command, write_file }
 
 const three_tubes: Str = "hole,length_m,bore_mm\nbow,3,0.8\nmid,4,0.8\nstern,6,0.8\n"
@@ -490,6 +492,76 @@ test "the report is printed though the file is lost, and no part of that is left
     result = run_command("tubes.csv --run-length 30 --speeds 1,2 --csv out.csv")
     expect result.exit_code == 3 and result.stdout == whole.stdout
     expect result.stderr.contains("out.csv") and read_file("out.csv") is none
+  })
+}
+
+const other_results: Str = "hole,speed_m_s,pressure_pa\nkeel,3,-95.0\n"
+const survey_command: Str = "tubes.csv --run-length 30 --speeds 1,2"
+
+// What someone else does to a survey's file.
+type Meddling = remove | recreate | move_onto | rename | rename_and_recreate
+
+fn rename(from: Str, to: Str) {
+  scenarios.main_host().run_function(() => io.rename("./{from}", "./{to}"))
+}
+
+fn Meddling.apply(self, name: Str) {
+  match self {
+    :remove | :recreate => scenarios.remove_file(name)
+    :rename | :rename_and_recreate => rename(name, "{name}.moved")
+    :move_onto => {
+      write_file("other.csv", other_results)
+      rename("other.csv", name)
+    }
+  }
+
+  if self is :recreate | :rename_and_recreate { write_file(name, other_results) }
+}
+
+// Meddles as soon as out.csv has been created, and so before the results are due.
+fn survey_with(meddling: Meddling) -> CommandResult {
+  for operation in 1..=50 {
+    scenarios.remove_file("out.csv")
+    (result, has_meddled) = sim.pause_at_file_operation(
+      operation,
+      1m,
+      () => run_command("{survey_command} --csv out.csv"),
+      _ => {
+        is_created = read_file("out.csv") is not none
+        if is_created { meddling.apply("out.csv") }
+        is_created
+      },
+    )
+
+    if has_meddled == true { return result }
+  }
+
+  panic("the file was never created")
+}
+
+fn lost_file(reason: Str) -> CommandResult {
+  CommandResult {
+    exit_code: 3,
+    stdout: run_command(survey_command).stdout,
+    stderr: "towscan: the CSV file was lost: \"out.csv\": {reason}\n",
+  }
+}
+
+test "a file that's removed is lost, and whatever took its place is left alone" with scenarios {
+  meddling: Meddling = each(:recreate, :move_onto, :remove)
+  with_tool(() => {
+    result = survey_with(meddling)
+    expect read_file("out.csv") == if meddling is :remove { none } else { other_results }
+    expect result == lost_file("it was removed or replaced")
+  })
+}
+
+test "a file that's only renamed gets its results, even if its old name is taken" with scenarios {
+  meddling: Meddling = each(:rename, :rename_and_recreate)
+  with_tool(() => {
+    expect survey_with(meddling) == run_command("{survey_command} --csv whole.csv")
+    expect read_file("whole.csv") is some(whole) and read_file("out.csv.moved") == whole
+    expect read_file("out.csv") == if meddling is :rename { none } else { other_results }
   })
 }
 
