@@ -565,6 +565,79 @@ test "a file that's only renamed gets its results, even if its old name is taken
   })
 }
 
+type DiskFault = no_fault | fills_up | sync_fails
+
+fn DiskFault.apply(self) {
+  scenarios.main_host().edit_disk(disk => {
+    disk.free_bytes = if self is :fills_up { 100 } else { 1_000_000 }
+    disk.failing_syncs = if self is :sync_fails { 1 } else { 0 }
+  })
+}
+
+// A survey that was meddled with, and what had its file's name at three times.
+data Trial { result: CommandResult, before: Text, meddled: Text?, at_end: Text?, moved: Text? }
+
+// Makes a trial for each file operation of a survey whose file exists, and meddles just before it.
+fn meddle_at_each_instant(meddling: Meddling, fault: DiskFault) -> List<Trial> {
+  var trials = List<Trial>()
+  for operation in 1..=50 {
+    name = "out-{operation}.csv"
+    fault.apply()
+    (result, pause) = sim.pause_at_file_operation(
+      operation,
+      1m,
+      () => run_command("{survey_command} --csv {name}"),
+      _ => meddle_despite_fault(meddling, name),
+    )
+
+    seen = pause else return trials
+    (before, meddled) = seen else continue
+    moved = read_file("{name}.moved")
+    trials.push(Trial { result, before, meddled, at_end: read_file(name), moved })
+  }
+
+  panic("some operations weren't tried")
+}
+
+// Returns what had this name before and after, or none if there's no file to meddle with.
+fn meddle_despite_fault(meddling: Meddling, name: Str) -> (Text, Text?)? {
+  before = try read_file(name)
+  (free_bytes, failing_syncs) = scenarios.main_host().edit_disk(disk => {
+    (replace(edit disk.free_bytes, 1_000_000), replace(edit disk.failing_syncs, 0))
+  })
+
+  meddling.apply(name)
+  scenarios.main_host().edit_disk(disk => {
+    (disk.free_bytes, disk.failing_syncs) = (free_bytes, failing_syncs)
+  })
+
+  (before, read_file(name))
+}
+
+test "other results are left alone whenever they come, even if the write fails" with scenarios {
+  meddling = each(Meddling.all)
+  fault = each(DiskFault.all)
+  with_tool(() => {
+    report = run_command("{survey_command} --csv whole.csv").stdout
+    whole = read_file("whole.csv")
+    trials = meddle_at_each_instant(meddling, fault)
+    expect trials.any(trial => trial.before == "") and trials.any(trial => trial.before != "")
+    for trial in trials {
+      expect trial.at_end == trial.meddled
+      expect trial.result.stdout == report
+      if trial.result.exit_code == 0 {
+        expect fault is :no_fault and trial.result.stderr == ""
+        expect trial.moved == whole or trial.before == whole
+      } else {
+        expect trial.result.exit_code == 3
+        expect fault is not :no_fault or meddling is not :rename | :rename_and_recreate
+        expect trial.result.stderr.starts_with("towscan: the CSV file was lost: ")
+        expect not trial.result.stderr.contains("no such file")
+      }
+    }
+  })
+}
+
 fn with_top_speeds(rows: Str) -> Text {
   "hole,length_m,bore_mm,max_speed_m_s,sim_pressure_pa,sim_blocked_percent\n{rows}"
 }

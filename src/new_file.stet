@@ -1,5 +1,6 @@
 // Creates the CSV file before the survey, and fills it afterward.
 import io
+import system { Disk }
 
 // A file that this run created. It's empty until the survey is over.
 pub type NewFile { path: Path, file: io.File }
@@ -10,6 +11,9 @@ pub fn NewFile.create(path: Path) -> NewFile {
 
 // Returns whether all of the text was written.
 pub fn NewFile.fill(self, text: Str) -> Bool {
+  // By now the name may be another file's, so whatever changes a file goes by the handle.
+  claim never uses files except [files.read, io.File.add, io.File.sync, io.sync_parent, Disk.unlink]
+
   {
     @file.add(text)
     @file.sync()
