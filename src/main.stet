@@ -147,7 +147,7 @@ fn main() -> u8 {
   }
 
   // The file goes first, since the report may have to wait for its reader.
-  is_saved = match csv_file {
+  is_saved = match take csv_file {
     some(file) => file.fill(plot_file.text(list.tubes, survey.sweeps, options.density))
     none => true
   }

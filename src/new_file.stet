@@ -1,30 +1,66 @@
 // Creates the CSV file before the survey, and fills it afterward.
+import file_details
 import io
 import system { Disk }
 
-// A file that this run created. It's empty until the survey is over.
+// A file that this run created. Until the survey is over, others may do as they like with it.
 pub type NewFile { path: Path, file: io.File }
+
+// What someone else did to the file.
+table Meddling | reason: Str {
+  removed      | "it was removed or replaced"
+}
 
 pub fn NewFile.create(path: Path) -> NewFile {
   NewFile { path, file: io.create_new(path, replacing: none) }
 }
 
 // Returns whether all of the text was written.
-pub fn NewFile.fill(self, text: Str) -> Bool {
+pub fn NewFile.fill(take self, text: Str) -> Bool {
   // By now the name may be another file's, so whatever changes a file goes by the handle.
-  claim never uses files except [files.read, io.File.add, io.File.sync, io.sync_parent, Disk.unlink]
+  claim never uses files except [
+    files.read,
+    io.File.add,
+    io.File.sync,
+    io.File.close,
+    io.sync_parent,
+    Disk.unlink,
+  ]
 
-  {
-    @file.add(text)
-    @file.sync()
-    io.sync_parent(@path)
-  } catch e {
-    Log.line("towscan: the CSV file was lost: {e}")
+  @write(text) catch e {
+    match e {
+      Meddling(meddling) => report_loss(system.unquoted_line("\"{@file.name}\": {meddling.reason}"))
+      io.Error(problem) => {
+        report_loss("{problem}")
+        @discard() catch left { Log.line("towscan: part of it may be left: {left}") }
+      }
+    }
 
-    // Part of the file could pass for all of it, or end in the middle of a number.
-    io.remove(@path) catch problem { Log.line("towscan: part of it may be left: {problem}") }
+    // Closing it may fail for the same reason, which the runtime would report again.
+    (take @file).close() catch _ {}
     return false
   }
 
   true
+}
+
+fn report_loss(reason: LogLine) { Log.line("towscan: the CSV file was lost: {reason}") }
+
+fn NewFile.write(self, text: Str) {
+  if not @has_a_name() { fail Meddling.removed }
+  @file.add(text)
+  @file.sync() catch io.Error { reason: :missing, .. } { fail Meddling.removed }
+  io.sync_parent(@path)
+}
+
+// A file that was only renamed still has one.
+fn NewFile.has_a_name(self) -> Bool { file_details.metadata_of(@file).links > 0 }
+
+// Part of the file could pass for all of it, or end in the middle of a number.
+fn NewFile.discard(self) {
+  match Disk.unlink(@file.handle) {
+    :done => io.sync_parent(@path)
+    :failed(:missing) => if @has_a_name() { Log.line("towscan: part of it may be left, renamed") }
+    :failed(reason) => fail @file.error(reason)
+  }
 }
