@@ -499,7 +499,7 @@ const other_results: Str = "hole,speed_m_s,pressure_pa\nkeel,3,-95.0\n"
 const survey_command: Str = "tubes.csv --run-length 30 --speeds 1,2"
 
 // What someone else does to a survey's file.
-type Meddling = remove | recreate | move_onto | rename | rename_and_recreate
+type Meddling = remove | recreate | move_onto | rename | rename_and_recreate | copy_into
 
 fn rename(from: Str, to: Str) {
   scenarios.main_host().run_function(() => io.rename("./{from}", "./{to}"))
@@ -509,6 +509,7 @@ fn Meddling.apply(self, name: Str) {
   match self {
     :remove | :recreate => scenarios.remove_file(name)
     :rename | :rename_and_recreate => rename(name, "{name}.moved")
+    :copy_into => write_file(name, other_results)
     :move_onto => {
       write_file("other.csv", other_results)
       rename("other.csv", name)
@@ -565,6 +566,14 @@ test "a file that's only renamed gets its results, even if its old name is taken
   })
 }
 
+test "a file that other results were copied into is lost, and left as it is" with scenarios {
+  with_tool(() => {
+    result = survey_with(:copy_into)
+    expect read_file("out.csv") == other_results
+    expect result == lost_file("something else was written to it")
+  })
+}
+
 type DiskFault = no_fault | fills_up | sync_fails
 
 fn DiskFault.apply(self) {
@@ -615,7 +624,7 @@ fn meddle_despite_fault(meddling: Meddling, name: Str) -> (Text, Text?)? {
 }
 
 test "other results are left alone whenever they come, even if the write fails" with scenarios {
-  meddling = each(Meddling.all)
+  meddling: Meddling = each(:remove, :recreate, :move_onto, :rename, :rename_and_recreate)
   fault = each(DiskFault.all)
   with_tool(() => {
     report = run_command("{survey_command} --csv whole.csv").stdout

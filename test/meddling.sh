@@ -31,6 +31,9 @@ check_lost() {
 survey_with 'rm out.csv; "$PROGRAM" tubes.csv --run-length 60 --csv out.csv > /dev/null'
 check_lost 'it was removed or replaced'
 
+survey_with 'cp other.csv out.csv'
+check_lost 'something else was written to it'
+
 survey_with 'mv out.csv moved.csv; cp other.csv out.csv'
 [ "$code" = 0 ]
 [ ! -s errors ]
