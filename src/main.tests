@@ -499,7 +499,15 @@ const other_results: Str = "hole,speed_m_s,pressure_pa\nkeel,3,-95.0\n"
 const survey_command: Str = "tubes.csv --run-length 30 --speeds 1,2"
 
 // What someone else does to a survey's file.
-type Meddling = remove | recreate | move_onto | rename | rename_and_recreate | copy_into
+type Meddling =
+  | remove
+  | recreate
+  | move_onto
+  | rename
+  | rename_and_recreate
+  | copy_into
+  | append
+  | rename_and_copy_into
 
 fn rename(from: Str, to: Str) {
   scenarios.main_host().run_function(() => io.rename("./{from}", "./{to}"))
@@ -508,8 +516,9 @@ fn rename(from: Str, to: Str) {
 fn Meddling.apply(self, name: Str) {
   match self {
     :remove | :recreate => scenarios.remove_file(name)
-    :rename | :rename_and_recreate => rename(name, "{name}.moved")
+    :rename | :rename_and_recreate | :rename_and_copy_into => rename(name, "{name}.moved")
     :copy_into => write_file(name, other_results)
+    :append => write_file(name, "{read_file(name) else ""}{other_results.repeat(20)}")
     :move_onto => {
       write_file("other.csv", other_results)
       rename("other.csv", name)
@@ -517,6 +526,7 @@ fn Meddling.apply(self, name: Str) {
   }
 
   if self is :recreate | :rename_and_recreate { write_file(name, other_results) }
+  if self is :rename_and_copy_into { write_file("{name}.moved", other_results) }
 }
 
 // Meddles as soon as out.csv has been created, and so before the results are due.
@@ -583,8 +593,15 @@ fn DiskFault.apply(self) {
   })
 }
 
-// A survey that was meddled with, and what had its file's name at three times.
-data Trial { result: CommandResult, before: Text, meddled: Text?, at_end: Text?, moved: Text? }
+// What's at the name that a survey's file was given, and at the one that it may be renamed to.
+data Contents { named: Text?, moved: Text? }
+
+fn contents(name: Str) -> Contents {
+  Contents { named: read_file(name), moved: read_file("{name}.moved") }
+}
+
+// A survey whose file held `before` when it was meddled with.
+data Trial { result: CommandResult, before: Text, meddled: Contents, at_end: Contents }
 
 // Makes a trial for each file operation of a survey whose file exists, and meddles just before it.
 fn meddle_at_each_instant(meddling: Meddling, fault: DiskFault) -> List<Trial> {
@@ -601,15 +618,15 @@ fn meddle_at_each_instant(meddling: Meddling, fault: DiskFault) -> List<Trial> {
 
     seen = pause else return trials
     (before, meddled) = seen else continue
-    moved = read_file("{name}.moved")
-    trials.push(Trial { result, before, meddled, at_end: read_file(name), moved })
+    trials.push(Trial { result, before, meddled, at_end: contents(name) })
   }
 
   panic("some operations weren't tried")
 }
 
-// Returns what had this name before and after, or none if there's no file to meddle with.
-fn meddle_despite_fault(meddling: Meddling, name: Str) -> (Text, Text?)? {
+// Returns what the file held before, and what's there after, or none if there's no file to meddle
+// with.
+fn meddle_despite_fault(meddling: Meddling, name: Str) -> (Text, Contents)? {
   before = try read_file(name)
   (free_bytes, failing_syncs) = scenarios.main_host().edit_disk(disk => {
     (replace(edit disk.free_bytes, 1_000_000), replace(edit disk.failing_syncs, 0))
@@ -620,10 +637,10 @@ fn meddle_despite_fault(meddling: Meddling, name: Str) -> (Text, Text?)? {
     (disk.free_bytes, disk.failing_syncs) = (free_bytes, failing_syncs)
   })
 
-  (before, read_file(name))
+  (before, contents(name))
 }
 
-test "other results are left alone whenever they come, even if the write fails" with scenarios {
+test "a replacement is left alone whenever it comes, even if the write fails" with scenarios {
   meddling: Meddling = each(:remove, :recreate, :move_onto, :rename, :rename_and_recreate)
   fault = each(DiskFault.all)
   with_tool(() => {
@@ -632,16 +649,44 @@ test "other results are left alone whenever they come, even if the write fails" 
     trials = meddle_at_each_instant(meddling, fault)
     expect trials.any(trial => trial.before == "") and trials.any(trial => trial.before != "")
     for trial in trials {
-      expect trial.at_end == trial.meddled
+      expect trial.at_end.named == trial.meddled.named
       expect trial.result.stdout == report
       if trial.result.exit_code == 0 {
         expect fault is :no_fault and trial.result.stderr == ""
-        expect trial.moved == whole or trial.before == whole
+        expect trial.at_end.moved == whole or trial.before == whole
       } else {
         expect trial.result.exit_code == 3
         expect fault is not :no_fault or meddling is not :rename | :rename_and_recreate
         expect trial.result.stderr.starts_with("towscan: the CSV file was lost: ")
         expect not trial.result.stderr.contains("no such file")
+      }
+    }
+  })
+}
+
+test "what's written into the file is left alone, but for the instants in README.md"
+    with scenarios {
+  meddling: Meddling = each(:copy_into, :append, :rename_and_copy_into)
+  fault = each(DiskFault.all)
+  with_tool(() => {
+    report = run_command("{survey_command} --csv whole.csv").stdout
+    whole = read_file("whole.csv")
+    trials = meddle_at_each_instant(meddling, fault)
+
+    // One instant comes just before the write, and one just before a failed write is discarded.
+    harmed = trials.filter(trial => trial.at_end != trial.meddled)
+    expect harmed.count(trial => trial.before == "") == 1
+    expect harmed.count(trial => trial.before != "") == if fault is :no_fault { 0 } else { 1 }
+    for trial in trials {
+      expect trial.result.stdout == report
+
+      // A survey that succeeds has had the file to itself, with nothing but its own results.
+      if trial.result.exit_code == 0 {
+        expect fault is :no_fault and trial.result.stderr == ""
+        expect trial.before == whole or (trial.at_end.moved else trial.at_end.named) == whole
+      } else {
+        expect trial.result.exit_code == 3
+        expect trial.result.stderr.starts_with("towscan: the CSV file was lost: ")
       }
     }
   })

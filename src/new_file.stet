@@ -27,6 +27,14 @@ pub fn NewFile.fill(take self, text: Str) -> Bool {
     Disk.unlink,
   ]
 
+  // It writes only to a file that was just seen to be empty, and to have a name.
+  claim before io.File.add(_, _) {
+    last file_details.metadata_of returned seen and seen.size == 0 and seen.links > 0
+  }
+
+  // It discards only a file that was just seen to hold nothing but some of this text.
+  claim before Disk.unlink(_) { last io.File.read_all returned held and text.starts_with(held) }
+
   @write(text) catch e {
     match e {
       Meddling(meddling) => report_loss(system.unquoted_line("\"{@file.name}\": {meddling.reason}"))
