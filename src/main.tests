@@ -659,6 +659,7 @@ test "a replacement is left alone whenever it comes, even if the write fails" wi
         expect fault is not :no_fault or meddling is not :rename | :rename_and_recreate
         expect trial.result.stderr.starts_with("towscan: the CSV file was lost: ")
         expect not trial.result.stderr.contains("no such file")
+        expect trial.at_end.moved is none | some("")
       }
     }
   })
@@ -673,10 +674,12 @@ test "what's written into the file is left alone, but for the instants in README
     whole = read_file("whole.csv")
     trials = meddle_at_each_instant(meddling, fault)
 
-    // One instant comes just before the write, and one just before a failed write is discarded.
+    // One instant comes just before the write, and one just before a failed write is removed, which
+    // a rename prevents.
+    removes = fault is not :no_fault and meddling is not :rename_and_copy_into
     harmed = trials.filter(trial => trial.at_end != trial.meddled)
     expect harmed.count(trial => trial.before == "") == 1
-    expect harmed.count(trial => trial.before != "") == if fault is :no_fault { 0 } else { 1 }
+    expect harmed.count(trial => trial.before != "") == if removes { 1 } else { 0 }
     for trial in trials {
       expect trial.result.stdout == report
 
