@@ -393,6 +393,81 @@ test "a series that can't be towed is refused" with scenarios {
   })
 }
 
+test "a run with under 30 ms at speed is refused, and leaves the name free" with scenarios {
+  (options, message) = each(
+    (
+      "--run-length 49 --speed 1.4 --acceleration 0.04",
+      "the run is too short, since speeding up and braking alone take 49.0 m",
+    ),
+    (
+      "--run-length 3.92 --speeds 1,1.4,2",
+      "the run is too short for 1.4 m/s, since speeding up and braking alone take 3.9 m",
+    ),
+    ("--run-length 8.001", "the run is too short, since it has under 30 ms at speed"),
+    ("--run-length 8.058", "the run is too short, since it has under 30 ms at speed"),
+    (
+      "--run-length 8.058 --speeds 1,2,3",
+      "the run is too short for 2 m/s, since it has under 30 ms at speed",
+    ),
+  )
+
+  header = "hole,length_m,bore_mm,sim_pressure_pa,sim_blocked_percent\n"
+  three = "{header}stem,3,0.8,1980,\nshoulder,3.8,0.8,-610,\nskeg,6,0.8,310,\n"
+  with_tool(() => {
+    hull = each("{header}{sample_hull}", "{header}stem,0.5,3,300,\n")
+    expect run_command("- {options} --csv out.csv", input: hull) == refusal(message)
+    expect read_file("out.csv") is none
+
+    next = run_command("- --run-length 60 --speeds 2 --tolerance 0.5 --csv out.csv", input: three)
+    expect next == CommandResult {
+      stdout: """
+        Pressure coefficients, in water of 1000 kg/m^3
+        hole       2 m/s
+        stem       0.990
+        shoulder  -0.305
+        skeg       0.155
+
+        Measured 3 of 3 pressures in 1 run.
+        Tolerance: 0.001 at 2 m/s
+        No blockages are suspected.
+
+        """,
+    }
+
+    expect read_file("out.csv") is some(saved) and saved.starts_with("hole,speed_m_s,")
+    expect saved_rows().map(row => row[0]).join(" ") == "stem shoulder skeg"
+  })
+}
+
+test "a run with exactly 30 ms at speed is towed, though it's too short for the tube"
+    with scenarios {
+  expect_report("stem,3,0.8,300,\n", "--run-length 5.168 --speeds 1.6", 1, """
+    Pressure coefficients, in water of 1000 kg/m^3
+    hole  1.6 m/s
+    stem        -
+
+    Measured 0 of 1 pressure in 1 run.
+    Tolerance: 0.002 at 1.6 m/s
+    Not measured:
+      stem at 1.6 m/s: didn't settle in a whole run
+    Not checked for blockages: stem
+
+    """)
+}
+
+test "a run with 40 ms at speed measures a quick tube" with scenarios {
+  expect_report("stem,0.5,3,300,\n", "--run-length 50.2 --speeds 5", 0, """
+    Pressure coefficients, in water of 1000 kg/m^3
+    hole  5 m/s
+    stem  0.024
+
+    Measured 1 of 1 pressure in 1 run.
+    Tolerance: 0.001 at 5 m/s
+    No blockages are suspected.
+
+    """)
+}
+
 // The rows of out.csv, below its header.
 fn saved_rows() -> List<List<Text>> {
   rows = csv.rows(read_file("out.csv") else panic("there's no file"), ',')
