@@ -1,6 +1,7 @@
 // These tests run the real main on a simulated machine.
 import csv
 import io
+import random
 import sim
 import server/scenarios { CommandResult, read_file, run_command, start_command, write_file }
 
@@ -466,6 +467,37 @@ test "a run with 40 ms at speed measures a quick tube" with scenarios {
     No blockages are suspected.
 
     """)
+}
+
+// Writes a count of units of this many decimal places.
+fn decimal(units: Int, places: Size) -> Text {
+  one = Int(10).pow(places)
+  "{units / one}.{(units % one).zero_pad(places)}"
+}
+
+test "the shortest run that's towed has 30 ms at speed, to the last digit" (seed: u32)
+    with scenarios {
+  var rng = random.new(seed)
+
+  // These are in hundredths. With a round acceleration, the shortest run has exactly 30 ms.
+  acceleration = [1, 4, 20, 50, 125, 1000, 1 + rng.below(1000), 1 + rng.below(1000)][rng.below(8)]
+  slowest = (100 * acceleration).isqrt() + 1
+  fastest = min((199_000 * acceleration).isqrt(), 2500)
+  speed = slowest + rng.below(fastest - slowest + 1)
+
+  // This has 11 places, so that a length has up to 15 digits.
+  shortest = (speed * speed * 1_000_000_000).ceil_div(acceleration) + speed * 30_000_000
+  gap = Int(10).pow(rng.below(9))
+  options = "--speed {decimal(speed, 2)} --acceleration {decimal(acceleration, 2)} --max-runs 1"
+  with_tool(() => {
+    for length in [shortest - gap, shortest - 1, shortest] {
+      result = run_command("tubes.csv --run-length {decimal(length, 11)} {options} --csv out.csv")
+      is_short = length < shortest
+      expect result.exit_code == if is_short { 2 } else { 1 }
+      expect result.stderr.contains("too short") == is_short
+      expect (result.stdout == "") == is_short and (read_file("out.csv") is none) == is_short
+    }
+  })
 }
 
 // The rows of out.csv, below its header.
