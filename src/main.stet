@@ -61,13 +61,16 @@ fn Options.towing_speeds(self) -> List<Speed> {
   }
 
   for speed in series {
-    tow = @tow_at(speed)
-    if tow.reaches_speed() { continue }
+    run = @tow_at(speed)
+    if run.is_long_enough() { continue }
     which: Text = if @speeds is none { "" } else { " for {speed} m/s" }
-    ramps = tow.ramp_length().to_fixed(1)
-    fail BadSpeed {
-      message: "the run is too short{which}, since speeding up and braking alone take {ramps} m",
+    reason: Text = if run.steady_time() > 0s {
+      "it has under {tow.min_steady_time.ms()} ms at speed"
+    } else {
+      "speeding up and braking alone take {run.ramp_length().to_fixed(1)} m"
     }
+
+    fail BadSpeed { message: "the run is too short{which}, since {reason}" }
   }
 
   series

@@ -49,7 +49,7 @@ pub type Tank {
 
 // The list's pressures are those at this tow's speed.
 pub fn Tank.new(list: TubeList, tow: Tow, faults: Faults, seed: Int) -> Tank {
-  require tow.reaches_speed()
+  require tow.is_long_enough()
 
   var rng = random.new(seed)
   var ports: List<Port> = [vent(0.0), vent(rig.reference_pressure)]
@@ -156,8 +156,8 @@ pub Tank is Rig {
   fn launch(edit self, speed: Speed) {
     if @launched_at is not none { panic("the carriage was launched from the far end") }
     @tow.speed = speed
-    if not @tow.reaches_speed() {
-      panic("the carriage was launched at a speed that it can't reach")
+    if not @tow.is_long_enough() {
+      panic("the carriage was launched on a run that's too short for its speed")
     }
 
     @ramp_time = @tow.ramp_time()
