@@ -55,6 +55,10 @@ fn Options.tow_at(self, speed: Speed) -> Tow {
 
 // The speeds in the order to tow them, if the run is long enough for each.
 fn Options.towing_speeds(self) -> List<Speed> {
+  claim if succeeds {
+    every speed in result { @tow_at(speed).is_long_enough() }
+  }
+
   series: List<Speed> = match @speeds {
     some(text) => speeds.parse(text) catch e { fail BadSpeed { message: "--speeds: {e.message}" } }
     none => [@speed else usual_speed]
@@ -109,12 +113,18 @@ spec fn has_a_gap(survey: Survey) -> Bool {
 }
 
 fn main() -> u8 {
-  // A refusal comes before the survey, and leaves no file. The only file that's ever written or
-  // removed is one that this run created.
+  // A refusal comes before the survey, and leaves no file. Only NewFile changes files, and its
+  // claims say which.
   claim if result == 2 { scan.survey never called and not NewFile.create returned _ }
   claim before NewFile.create(_) { scan.survey never called }
   claim never uses files except [read_tubes, NewFile.create, NewFile.fill]
   claim before NewFile.fill(_, _) { NewFile.create returned _ }
+
+  // No file is created, and nothing is towed, until the run is known to be long enough.
+  claim before NewFile.create(_) { Options.towing_speeds returned _ }
+  claim before scan.survey(_, speeds, _) {
+    last Options.towing_speeds returned checked and identical(checked[..], speeds)
+  }
 
   // Losing the report or the file doesn't cost the other.
   claim after scan.survey(_, _, _) returned _ { print_report called }
