@@ -51,8 +51,7 @@
   that began a lap and had its pressure withheld waits for the holes after it.
 - A tube that's clearly over twice as slow as its size says is a suspected blockage, even if its
   hole isn't measured, and is still measured if it settles. One that's clearly over ten times as
-  slow is given up. A partial blockage can go unnoticed in a tube so quick that it settles within a
-  few samples anyway, and a lag that's shorter than one sample is never called slow.
+  slow is given up. A lag that's shorter than one sample is never called slow.
 - A visit whose hole is carried over leaves no suspicion, however slow its tube looked. If the
   survey stops before it's back there, that tube is named as not checked.
 - The sensor's range is ±8,192 Pa, with 1 Pa of noise, and a sample takes 2 ms. A hole whose

@@ -245,6 +245,19 @@ test "a pinched tube is suspected though its hole is beyond the sensor's range" 
     """)
 }
 
+test "a 40% blockage can go unnoticed after a small step, as README.md warns" with scenarios {
+  expect_report("a,3,0.8,-180,\nb,3,0.8,-150,40\n", "--run-length 60 --sim-seed 11", 0, """
+    hole  pressure Pa  lag s  dwell s  run  note
+    a          -179.9  0.084     0.26    1
+    b          -149.7  0.220     0.54    1
+
+    Measured 2 of 2 holes in 1 run.
+    The zero was read 2 times, and drifted 0.2 Pa.
+    No blockages are suspected.
+
+    """)
+}
+
 const fast_hull: Str = """
   stem,3,0.8,10125,
   shoulder,3.8,0.8,-3037.5,60

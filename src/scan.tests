@@ -459,6 +459,19 @@ test "no survey misleads, at any tolerance and with tubes of any size" (seed: u3
   }
 }
 
+test "the blockages that README.md calls reliably found are suspected" (seed: u32) {
+  var rng = random.new(seed)
+  (percent, least_step) = each((60.0, 1.0), (40.0, 500.0))
+  step = any_size(edit rng, least_step, 2000.0) * F64(2 * rng.below(2) - 1)
+  var list = clear_tubes([-180.0, -180.0 + step])
+  list.tubes[1].time_constant = any_size(edit rng, 0.02, 1.0)
+  list.truths[1].blocked_percent = percent
+  faults = Faults { drift: 1000.0 * rng.float() - 500.0 }
+  settings = Settings { tolerance: any_size(edit rng, 0.5, 99.0) }
+  found = simulate_survey(list, long_tow, faults, settings, seed)
+  expect found.sweeps[0].outcomes[1].suspects_blockage
+}
+
 test "a slow tube with a small step is within the tolerance, though the drift bends its curve" {
   (time_constant, pressure, tolerance) = each((25.0, 130.0, Tolerance(3.0)), (18.0, 90.0, 3.0))
   list = clear_tubes([pressure], time_constant)
