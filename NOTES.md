@@ -1,13 +1,7 @@
 # Notes
 
 ## Open questions
-1. Should a hole that's skipped at every speed cost the survey its all-clear? The ticket on top
-   speeds says that an otherwise clean survey still gets it, but nothing has looked at that tube, and
-   it may be sealed. Rules 7 and 8 are kept: it's named as not checked, and the exit code is still 0.
-   With `--speed`, that goes for any skipped hole.
-2. Which reason should a tube have above its top speed, if it didn't respond or was far too slow at
-   an earlier speed? That ticket says "above its top speed", and rule 10 says the earlier reason.
-   Rule 10 is kept.
+None.
 
 ## Rules that must always hold
 1. Every hole is reported exactly once for each speed, as measured or with a reason it wasn't, and
@@ -32,6 +26,9 @@
     speed.
 13. If no speed is above any hole's top speed, the report, the CSV file and the exit code are just as
     they are without the column `max_speed_m_s`.
+14. A survey never removes or adds to results that it didn't write, even when its own write fails.
+    README.md gives the instants that can't be guarded.
+15. A run with under 30 ms at speed is never towed, and creates no file.
 
 ## Other rules
 - The valve turns one way, at 20 ms a step, and the sensor is shut off while it turns. The tubes are
@@ -56,9 +53,11 @@
   survey stops before it's back there, that tube is named as not checked.
 - The sensor's range is ±8,192 Pa, with 1 Pa of noise, and a sample takes 2 ms. A hole whose
   reading clips is looked at again if the last hole had left the sensor within 50 Pa of its limit.
-- Runs are 10 simulated minutes apart, and there's no limit on them without `--max-runs`. A run
-  that's too short to reach its speed is refused. When a speed is finished in mid-run, the carriage
-  goes on to the end, and the rest of that run isn't used.
+- Runs are 10 simulated minutes apart, and there's no limit on them without `--max-runs`. When a
+  speed is finished in mid-run, the carriage goes on to the end, and the rest of that run isn't
+  used.
+- The 30 ms are worked out exactly from the numbers as given, up to 15 significant digits. A longer
+  number may be rounded first.
 - Spaces around a speed in `--speeds` are ignored. The range of `sim_pressure_pa` applies at the
   first speed only. However high a later speed takes it, the simulated sensor holds 1 MPa at most, so
   that it still vents in 100 ms.
@@ -66,8 +65,10 @@
   the first speed, it's still the one that `sim_pressure_pa` is given at.
 - A coefficient is worked out from the pressure before that's rounded.
 - The CSV file is created, empty, before the first run, and stays empty if the program is stopped.
-  If it can't be written in full, it's removed. Its lines end in LF, a reason has the report's words,
-  and a hole's name is written as it is, even if a spreadsheet would take it for a formula.
+  Its lines end in LF, a reason has the report's words, and a hole's name is written as it is, even
+  if a spreadsheet would take it for a formula.
+- A CSV file that still has any name, such as a hard link, counts as renamed. One that's moved to
+  another disk counts as removed.
 - Numbers outside these ranges are refused: a run of 1 to 2,000 m, a speed of 0.1 to 25 m/s, an
   acceleration of 0.01 to 10 m/s², a tolerance of 0.5 to 100 Pa, a tube of 0.01 to 100 m with a bore
   of 0.1 to 10 mm, a true pressure within ±100,000 Pa, and a drift within ±500 Pa.
