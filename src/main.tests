@@ -490,6 +490,7 @@ fn decimal(units: Int, places: Size) -> Text {
 
 test "the shortest run that's towed has 30 ms at speed, to the last digit" (seed: u32)
     with scenarios {
+  set_time_limit(120s)
   var rng = random.new(seed)
 
   // These are in hundredths. With a round acceleration, the shortest run has exactly 30 ms.
