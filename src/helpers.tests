@@ -3,6 +3,12 @@ import ./simulator { Faults, Tank }
 import ./tow { Tow }
 import ./tubes { Truth, Tube, TubeList }
 
+// The first line of a list of tubes, without top speeds and with them.
+pub const header: Str = "hole,length_m,bore_mm,sim_pressure_pa,sim_blocked_percent\n"
+
+pub const top_speed_header: Str =
+  "hole,length_m,bore_mm,max_speed_m_s,sim_pressure_pa,sim_blocked_percent\n"
+
 // Clear tubes that all have the same time constant, to holes h0, h1 and so on.
 pub fn clear_tubes(pressures: [F64], time_constant: F64 = 0.1) -> TubeList {
   TubeList {

@@ -4,6 +4,7 @@ import io
 import random
 import sim
 import server/scenarios { CommandResult, read_file, run_command, start_command, write_file }
+import ./helpers { header, top_speed_header }
 
 const three_tubes: Str = "hole,length_m,bore_mm\nbow,3,0.8\nmid,4,0.8\nstern,6,0.8\n"
 
@@ -15,9 +16,10 @@ fn refusal(message: Str) -> CommandResult {
   CommandResult { exit_code: 2, stderr: "towscan: {message}\n" }
 }
 
-// The pressures in a report's rows.
+// The pressures in a report's table, which ends at the first blank line.
 fn pressures(report: Str) -> List<F64> {
-  report.lines().filter_map(line => (try line.words().get(1)).to_float()).first_items(3).map(p => p)
+  (table, _) = report.cut_text("\n\n")
+  table.lines().filter_map(line => (try line.words().get(1)).to_float())
 }
 
 test "a survey prints each hole's pressure" with scenarios {
@@ -100,26 +102,10 @@ test "each printed pressure is within the tolerance on the command line" with sc
   })
 }
 
-// The rows of examples/hull.csv.
-const sample_hull: Str = """
-  stem,3.0,0.8,1980,
-  bulb,3.2,0.8,1240,
-  shoulder,3.8,0.8,-610,60
-  bilge-1,4.4,0.8,-180,
-  bilge-2,4.6,0.8,-180,
-  keel-1,5.0,0.8,-95,100
-  keel-2,5.5,0.8,0,
-  skeg,6.0,0.8,310,
+const sample_hull: Str = embed "../examples/hull.csv"
 
-  """
-
-// Surveys a file with these rows, and expects just this report.
-fn expect_report(rows: Str, options: Str, exit_code: u8, report: Str) {
-  hull = "hole,length_m,bore_mm,sim_pressure_pa,sim_blocked_percent\n{rows}"
-  expect_hull_report(hull, options, exit_code, report)
-}
-
-fn expect_hull_report(hull: Str, options: Str, exit_code: u8, report: Str) {
+// Surveys this list of tubes, and expects just this report.
+fn expect_report(hull: Str, options: Str, exit_code: u8, report: Str) {
   scenarios.run(main, autostart: false, files: [("hull.csv", hull)], () => {
     expect run_command("hull.csv {options}") == CommandResult { exit_code, stdout: report }
   })
@@ -145,8 +131,8 @@ test "tubes that no run reached get no all-clear" with scenarios {
 }
 
 test "tubes that a jammed valve never reached get no all-clear" with scenarios {
-  rows = "stem,3,0.8,1980,\nkeel,5,0.8,-95,100\n"
-  expect_report(rows, "--run-length 30 --sim-jam-step 1", 1, """
+  hull = "{header}stem,3,0.8,1980,\nkeel,5,0.8,-95,100\n"
+  expect_report(hull, "--run-length 30 --sim-jam-step 1", 1, """
     hole  pressure Pa  lag s  dwell s  run  note
     stem            -      -        -    -  not measured: the valve failed
     keel            -      -        -    -  not measured: the valve failed
@@ -160,8 +146,8 @@ test "tubes that a jammed valve never reached get no all-clear" with scenarios {
 }
 
 test "a sealed tube that no run is long enough for gets no all-clear" with scenarios {
-  rows = "keel,10,0.5,1500,100\nskeg,3,0.8,900,\n"
-  expect_report(rows, "--run-length 12", 1, """
+  hull = "{header}keel,10,0.5,1500,100\nskeg,3,0.8,900,\n"
+  expect_report(hull, "--run-length 12", 1, """
     hole  pressure Pa  lag s  dwell s  run  note
     keel            -      -        -    -  not measured: didn't settle in a whole run
     skeg        899.6  0.096     0.29    2
@@ -174,8 +160,8 @@ test "a sealed tube that no run is long enough for gets no all-clear" with scena
 }
 
 test "the tubes that weren't checked come after the suspected ones" with scenarios {
-  rows = "stem,3,0.8,1500,100\nkeel,10,0.5,-400,\nbilge,3,0.8,700,60\nskeg,3,0.8,900,\n"
-  expect_report(rows, "--run-length 12", 1, """
+  hull = "{header}stem,3,0.8,1500,100\nkeel,10,0.5,-400,\nbilge,3,0.8,700,60\nskeg,3,0.8,900,\n"
+  expect_report(hull, "--run-length 12", 1, """
     hole   pressure Pa  lag s  dwell s  run  note
     stem             -      -        -    -  not measured: the tube didn't respond
     keel             -      -        -    -  not measured: didn't settle in a whole run
@@ -193,8 +179,8 @@ test "the tubes that weren't checked come after the suspected ones" with scenari
 }
 
 test "clear tubes that were all measured get the all-clear" with scenarios {
-  rows = "stem,3,0.8,1980,\nskeg,6,0.8,310,\n"
-  expect_report(rows, "--run-length 30", 0, """
+  hull = "{header}stem,3,0.8,1980,\nskeg,6,0.8,310,\n"
+  expect_report(hull, "--run-length 30", 0, """
     hole  pressure Pa  lag s  dwell s  run  note
     stem       1980.1  0.104     0.30    1
     skeg        310.4  0.275     0.70    1
@@ -229,8 +215,8 @@ test "a sealed tube that's suspected isn't also named as not checked" with scena
 }
 
 test "a pinched tube is suspected though its hole is beyond the sensor's range" with scenarios {
-  rows = "stem,3,0.8,12000,55\nbulb,3,0.8,11000,\nskeg,3,0.8,900,\n"
-  expect_report(rows, "--run-length 80 --speed 5", 1, """
+  hull = "{header}stem,3,0.8,12000,55\nbulb,3,0.8,11000,\nskeg,3,0.8,900,\n"
+  expect_report(hull, "--run-length 80 --speed 5", 1, """
     hole  pressure Pa  lag s  dwell s  run  note
     stem            -      -        -    -  not measured: beyond the sensor's range
     bulb            -      -        -    -  not measured: beyond the sensor's range
@@ -246,7 +232,8 @@ test "a pinched tube is suspected though its hole is beyond the sensor's range" 
 }
 
 test "a 40% blockage can go unnoticed after a small step, as README.md warns" with scenarios {
-  expect_report("a,3,0.8,-180,\nb,3,0.8,-150,40\n", "--run-length 60 --sim-seed 11", 0, """
+  hull = "{header}a,3,0.8,-180,\nb,3,0.8,-150,40\n"
+  expect_report(hull, "--run-length 60 --sim-seed 11", 0, """
     hole  pressure Pa  lag s  dwell s  run  note
     a          -179.9  0.084     0.26    1
     b          -149.7  0.220     0.54    1
@@ -258,7 +245,7 @@ test "a 40% blockage can go unnoticed after a small step, as README.md warns" wi
     """)
 }
 
-const fast_hull: Str = """
+const fast_hull: Text = header + """
   stem,3,0.8,10125,
   shoulder,3.8,0.8,-3037.5,60
   keel,5,0.8,-506.25,100
@@ -267,9 +254,9 @@ const fast_hull: Str = """
   """
 
 test "a series gives a coefficient for each hole at each speed" with scenarios {
-  rows = "stem,3,0.8,1980,\nshoulder,3.8,0.8,-610,\nskeg,6,0.8,310,\n"
+  hull = "{header}stem,3,0.8,1980,\nshoulder,3.8,0.8,-610,\nskeg,6,0.8,310,\n"
   options = "--run-length 60 --speeds 2.0,2.50,3 --tolerance 0.5 --csv out.csv"
-  expect_report(rows, options, 0, """
+  expect_report(hull, options, 0, """
     Pressure coefficients, in water of 1000 kg/m^3
     hole       2 m/s  2.5 m/s   3 m/s
     stem       0.990    0.990   0.990
@@ -332,9 +319,9 @@ test "a sealed tube keeps its reason at speeds that no run reached" with scenari
 }
 
 test "a valve that fails between speeds fails all the later ones" with scenarios {
-  rows = "stem,3,0.8,1980,\nskeg,6,0.8,310,\n"
+  hull = "{header}stem,3,0.8,1980,\nskeg,6,0.8,310,\n"
   options = "--run-length 60 --speeds 2,2.5,3 --tolerance 0.5 --sim-jam-step 9"
-  expect_report(rows, options, 1, """
+  expect_report(hull, options, 1, """
     Pressure coefficients, in water of 1000 kg/m^3
     hole  2 m/s  2.5 m/s  3 m/s
     stem  0.990        -      -
@@ -352,9 +339,9 @@ test "a valve that fails between speeds fails all the later ones" with scenarios
 }
 
 test "a series with only a sealed tube takes one run" with scenarios {
-  rows = "keel,3,0.8,-40,100\n"
+  hull = "{header}keel,3,0.8,-40,100\n"
   options = "--run-length 30 --speeds 0.5,1.25,2"
-  expect_report(rows, options, 1, """
+  expect_report(hull, options, 1, """
     Pressure coefficients, in water of 1000 kg/m^3
     hole  0.5 m/s  1.25 m/s  2 m/s
     keel        -         -      -
@@ -370,9 +357,9 @@ test "a series with only a sealed tube takes one run" with scenarios {
 }
 
 test "a series of one speed has the same layout, in water of any density" with scenarios {
-  rows = "stem,1,1.6,1153.1,\nbilge,1,1.6,-230.6,\nkeel,1,1.6,-0.07,\n"
+  hull = "{header}stem,1,1.6,1153.1,\nbilge,1,1.6,-230.6,\nkeel,1,1.6,-0.07,\n"
   options = "--run-length 7.9 --speeds 1.5 --density 1025 --tolerance 0.5"
-  expect_report(rows, options, 0, """
+  expect_report(hull, options, 0, """
     Pressure coefficients, in water of 1025 kg/m^3
     hole   1.5 m/s
     stem     1.000
@@ -425,10 +412,9 @@ test "a run with under 30 ms at speed is refused, and leaves the name free" with
     ),
   )
 
-  header = "hole,length_m,bore_mm,sim_pressure_pa,sim_blocked_percent\n"
   three = "{header}stem,3,0.8,1980,\nshoulder,3.8,0.8,-610,\nskeg,6,0.8,310,\n"
   with_tool(() => {
-    hull = each("{header}{sample_hull}", "{header}stem,0.5,3,300,\n")
+    hull = each("{sample_hull}", "{header}stem,0.5,3,300,\n")
     expect run_command("- {options} --csv out.csv", input: hull) == refusal(message)
     expect read_file("out.csv") is none
 
@@ -455,7 +441,8 @@ test "a run with under 30 ms at speed is refused, and leaves the name free" with
 
 test "a run with exactly 30 ms at speed is towed, though it's too short for the tube"
     with scenarios {
-  expect_report("stem,3,0.8,300,\n", "--run-length 5.168 --speeds 1.6", 1, """
+  hull = "{header}stem,3,0.8,300,\n"
+  expect_report(hull, "--run-length 5.168 --speeds 1.6", 1, """
     Pressure coefficients, in water of 1000 kg/m^3
     hole  1.6 m/s
     stem        -
@@ -470,7 +457,8 @@ test "a run with exactly 30 ms at speed is towed, though it's too short for the 
 }
 
 test "a run with 40 ms at speed measures a quick tube" with scenarios {
-  expect_report("stem,0.5,3,300,\n", "--run-length 50.2 --speeds 5", 0, """
+  hull = "{header}stem,0.5,3,300,\n"
+  expect_report(hull, "--run-length 50.2 --speeds 5", 0, """
     Pressure coefficients, in water of 1000 kg/m^3
     hole  5 m/s
     stem  0.024
@@ -539,10 +527,8 @@ test "a series' report and its file agree, however it ends" with scenarios {
   options = each("", "--max-runs 1", "--max-runs 2", "--sim-jam-step 1", "--sim-jam-step 31")
   holes = ["stem", "shoulder", "keel", "skeg"]
   with_tool(() => {
-    result = run_command(
-      "- --run-length 160 --speeds 4.5,2,3 --csv out.csv {options}",
-      input: "hole,length_m,bore_mm,sim_pressure_pa,sim_blocked_percent\n{fast_hull}",
-    )
+    result =
+      run_command("- --run-length 160 --speeds 4.5,2,3 --csv out.csv {options}", input: fast_hull)
 
     lines = result.stdout.lines()
     rows = saved_rows()
@@ -816,14 +802,10 @@ test "what's written into the file is left alone, but for the instants in README
   })
 }
 
-fn with_top_speeds(rows: Str) -> Text {
-  "hole,length_m,bore_mm,max_speed_m_s,sim_pressure_pa,sim_blocked_percent\n{rows}"
-}
-
 test "a skipped hole is no fault, and doesn't cost the all-clear" with scenarios {
-  hull = with_top_speeds("stem,3,0.8,4,1980,\nshoulder,3.8,0.8,,-610,\nskeg,6,0.8,25,310,\n")
+  hull = "{top_speed_header}stem,3,0.8,4,1980,\nshoulder,3.8,0.8,,-610,\nskeg,6,0.8,25,310,\n"
   options = "--run-length 160 --speeds 2,3,4.5 --tolerance 0.5 --csv out.csv"
-  expect_hull_report(hull, options, 0, """
+  expect_report(hull, options, 0, """
     Pressure coefficients, in water of 1000 kg/m^3
     hole       2 m/s   3 m/s  4.5 m/s
     stem       0.990   0.990        -
@@ -840,9 +822,9 @@ test "a skipped hole is no fault, and doesn't cost the all-clear" with scenarios
 }
 
 test "a hole is surveyed at exactly its top speed, though a faster one came first" with scenarios {
-  hull = with_top_speeds("stem,3,0.8,,4455,\nchine,3.8,0.8,2.50,-900,\ntransom,6,0.8,2.49,450,\n")
+  hull = "{top_speed_header}stem,3,0.8,,4455,\nchine,3.8,0.8,2.50,-900,\ntransom,6,0.8,2.49,450,\n"
   options = "--run-length 100 --speeds 3,2,2.5 --tolerance 0.5"
-  expect_hull_report(hull, options, 0, """
+  expect_report(hull, options, 0, """
     Pressure coefficients, in water of 1000 kg/m^3
     hole     3 m/s   2 m/s  2.5 m/s
     stem     0.990   0.990    0.990
@@ -860,9 +842,9 @@ test "a hole is surveyed at exactly its top speed, though a faster one came firs
 }
 
 test "a speed with only skipped holes uses up none of the runs" with scenarios {
-  hull = with_top_speeds("chine,3.8,0.8,2.5,-400,\ntransom,6,0.8,2.8,200,\n")
+  hull = "{top_speed_header}chine,3.8,0.8,2.5,-400,\ntransom,6,0.8,2.8,200,\n"
   options = "--run-length 100 --speeds 2,3,2.5 --tolerance 0.5 --max-runs 2"
-  expect_hull_report(hull, options, 0, """
+  expect_report(hull, options, 0, """
     Pressure coefficients, in water of 1000 kg/m^3
     hole      2 m/s  3 m/s  2.5 m/s
     chine    -0.200      -   -0.200
@@ -879,9 +861,9 @@ test "a speed with only skipped holes uses up none of the runs" with scenarios {
 }
 
 test "a hole is above its top speed though no runs were left" with scenarios {
-  hull = with_top_speeds("stem,3,0.8,,1980,\ntransom,6,0.8,2.5,200,\n")
+  hull = "{top_speed_header}stem,3,0.8,,1980,\ntransom,6,0.8,2.5,200,\n"
   options = "--run-length 100 --speeds 2,3,2.5 --tolerance 0.5 --max-runs 1"
-  expect_hull_report(hull, options, 1, """
+  expect_report(hull, options, 1, """
     Pressure coefficients, in water of 1000 kg/m^3
     hole     2 m/s  3 m/s  2.5 m/s
     stem     0.990      -        -
@@ -899,9 +881,9 @@ test "a hole is above its top speed though no runs were left" with scenarios {
 }
 
 test "a hole is above its top speed though the valve had failed" with scenarios {
-  hull = with_top_speeds("stem,3,0.8,,1980,\nskeg,6,0.8,2.5,310,\n")
+  hull = "{top_speed_header}stem,3,0.8,,1980,\nskeg,6,0.8,2.5,310,\n"
   options = "--run-length 60 --speeds 2,2.5,3 --tolerance 0.5 --sim-jam-step 9"
-  expect_hull_report(hull, options, 1, """
+  expect_report(hull, options, 1, """
     Pressure coefficients, in water of 1000 kg/m^3
     hole  2 m/s  2.5 m/s  3 m/s
     stem  0.990        -      -
@@ -920,9 +902,9 @@ test "a hole is above its top speed though the valve had failed" with scenarios 
 }
 
 test "a sealed tube that was skipped at first is found at a lower speed" with scenarios {
-  hull = with_top_speeds("stem,3,0.8,,4455,\ntransom,6,0.8,2.5,450,100\n")
+  hull = "{top_speed_header}stem,3,0.8,,4455,\ntransom,6,0.8,2.5,450,100\n"
   options = "--run-length 100 --speeds 3,2 --tolerance 0.5"
-  expect_hull_report(hull, options, 1, """
+  expect_report(hull, options, 1, """
     Pressure coefficients, in water of 1000 kg/m^3
     hole     3 m/s  2 m/s
     stem     0.990  0.990
@@ -940,9 +922,9 @@ test "a sealed tube that was skipped at first is found at a lower speed" with sc
 }
 
 test "top speeds that a single speed doesn't pass skip nothing" with scenarios {
-  hull = with_top_speeds("stem,3,0.8,2,1980,\nshoulder,3.8,0.8,,-610,\nskeg,6,0.8,3,310,\n")
+  hull = "{top_speed_header}stem,3,0.8,2,1980,\nshoulder,3.8,0.8,,-610,\nskeg,6,0.8,3,310,\n"
   options = "--run-length 60 --speed 2"
-  expect_hull_report(hull, options, 0, """
+  expect_report(hull, options, 0, """
     hole      pressure Pa  lag s  dwell s  run  note
     stem           1979.5  0.104     0.32    1
     shoulder       -610.3  0.136     0.40    1
@@ -956,7 +938,7 @@ test "top speeds that a single speed doesn't pass skip nothing" with scenarios {
 }
 
 test "a top speed that's out of range is refused, and leaves no file" with scenarios {
-  input = with_top_speeds("stem,3,0.8,4,1980,\ntransom,6,0.8,0,200,\n")
+  input = "{top_speed_header}stem,3,0.8,4,1980,\ntransom,6,0.8,0,200,\n"
   with_tool(() => {
     expect run_command("- --run-length 60 --csv out.csv", input: input)
       == refusal("line 3: max_speed_m_s must be from 0.1 to 25")
@@ -965,8 +947,8 @@ test "a top speed that's out of range is refused, and leaves no file" with scena
 }
 
 test "a tube that's skipped at every speed may be sealed, so it's not checked" with scenarios {
-  hull = with_top_speeds("transom,6,0.8,1.5,200,100\n")
-  expect_hull_report(hull, "--run-length 60 {each("", "--speed 3")}", 0, """
+  hull = "{top_speed_header}transom,6,0.8,1.5,200,100\n"
+  expect_report(hull, "--run-length 60 {each("", "--speed 3")}", 0, """
     hole     pressure Pa  lag s  dwell s  run  note
     transom            -      -        -    -  not measured: above its top speed
 
@@ -977,7 +959,7 @@ test "a tube that's skipped at every speed may be sealed, so it's not checked" w
 }
 
 test "the file has a skipped hole's reason, and the same verdict as the report" with scenarios {
-  input = with_top_speeds("stem,3,0.8,2,4455,\ntransom,6,0.8,1.5,200,\n")
+  input = "{top_speed_header}stem,3,0.8,2,4455,\ntransom,6,0.8,1.5,200,\n"
   with_tool(() => {
     result = run_command("- --run-length 60 --speeds 3,2 --csv out.csv", input: input)
     expect result.exit_code == 0 and result.stdout.ends_with("Not checked for blockages: transom\n")
@@ -994,12 +976,14 @@ test "top speeds that no speed is above change nothing, however the survey ends"
   speed_option = each("--speed 4.5", "--speeds 4.5,2,3")
   fault = each("", "--max-runs 1", "--sim-miss-step 9", "--sim-jam-step 31")
   command = "- --run-length 160 {speed_option} {fault}"
-  header = "hole,length_m,bore_mm,sim_pressure_pa,sim_blocked_percent"
-  var limited = "{header},max_speed_m_s\n"
-  for hole, top in ["4.5", "", "25", "4.6"] { limited.add("{fast_hull.lines()[hole]},{top}\n") }
+  var limited = ""
+  for line, cell in ["max_speed_m_s", "4.5", "", "25", "4.6"] {
+    limited.add("{fast_hull.lines()[line]},{cell}\n")
+  }
+
   with_tool(() => {
     expect run_command("{command} --csv limited.csv", input: limited)
-      == run_command("{command} --csv plain.csv", input: "{header}\n{fast_hull}")
+      == run_command("{command} --csv plain.csv", input: fast_hull)
     expect read_file("plain.csv") is some(plain) and read_file("limited.csv") == plain
   })
 }

@@ -1,4 +1,4 @@
-const header: Str = "hole,length_m,bore_mm,sim_pressure_pa,sim_blocked_percent\n"
+import ./helpers { header }
 
 fn complaint(text: Str) -> Text {
   _ = parse(text) catch e { return e.message }
