@@ -636,61 +636,6 @@ fn Meddling.apply(self, name: Str) {
   if self is :rename_and_copy_into { write_file("{name}.moved", other_results) }
 }
 
-// Meddles as soon as out.csv has been created, and so before the results are due.
-fn survey_with(meddling: Meddling) -> CommandResult {
-  for operation in 1..=50 {
-    scenarios.remove_file("out.csv")
-    (result, has_meddled) = sim.pause_at_file_operation(
-      operation,
-      1m,
-      () => run_command("{survey_command} --csv out.csv"),
-      _ => {
-        is_created = read_file("out.csv") is not none
-        if is_created { meddling.apply("out.csv") }
-        is_created
-      },
-    )
-
-    if has_meddled == true { return result }
-  }
-
-  panic("the file was never created")
-}
-
-fn lost_file(reason: Str) -> CommandResult {
-  CommandResult {
-    exit_code: 3,
-    stdout: run_command(survey_command).stdout,
-    stderr: "towscan: the CSV file was lost: \"out.csv\": {reason}\n",
-  }
-}
-
-test "a file that's removed is lost, and whatever took its place is left alone" with scenarios {
-  meddling: Meddling = each(:recreate, :move_onto, :remove)
-  with_tool(() => {
-    result = survey_with(meddling)
-    expect read_file("out.csv") == if meddling is :remove { none } else { other_results }
-    expect result == lost_file("it was removed or replaced")
-  })
-}
-
-test "a file that's only renamed gets its results, even if its old name is taken" with scenarios {
-  meddling: Meddling = each(:rename, :rename_and_recreate)
-  with_tool(() => {
-    expect survey_with(meddling) == run_command("{survey_command} --csv whole.csv")
-    expect read_file("whole.csv") is some(whole) and read_file("out.csv.moved") == whole
-    expect read_file("out.csv") == if meddling is :rename { none } else { other_results }
-  })
-}
-
-test "a file that other results were copied into is lost, and left as it is" with scenarios {
-  with_tool(() => {
-    result = survey_with(:copy_into)
-    expect read_file("out.csv") == other_results
-    expect result == lost_file("something else was written to it")
-  })
-}
-
 type DiskFault = no_fault | fills_up | sync_fails
 
 fn DiskFault.apply(self) {
@@ -708,7 +653,7 @@ fn contents(name: Str) -> Contents {
 }
 
 // A survey whose file held `before` when it was meddled with.
-data Trial { result: CommandResult, before: Text, meddled: Contents, at_end: Contents }
+data Trial { name: Text, result: CommandResult, before: Text, meddled: Contents, at_end: Contents }
 
 // Makes a trial for each file operation of a survey whose file exists, and meddles just before it.
 fn meddle_at_each_instant(meddling: Meddling, fault: DiskFault) -> List<Trial> {
@@ -725,7 +670,7 @@ fn meddle_at_each_instant(meddling: Meddling, fault: DiskFault) -> List<Trial> {
 
     seen = pause else return trials
     (before, meddled) = seen else continue
-    trials.push(Trial { result, before, meddled, at_end: contents(name) })
+    trials.push(Trial { name, result, before, meddled, at_end: contents(name) })
   }
 
   panic("some operations weren't tried")
@@ -745,6 +690,46 @@ fn meddle_despite_fault(meddling: Meddling, name: Str) -> (Text, Contents)? {
   })
 
   (before, contents(name))
+}
+
+// Meddles as soon as the file has been created, and so before the results are due.
+fn meddle_at_first_instant(meddling: Meddling) -> Trial {
+  meddle_at_each_instant(meddling, :no_fault)[0]
+}
+
+fn lost_file(name: Str, reason: Str) -> CommandResult {
+  CommandResult {
+    exit_code: 3,
+    stdout: run_command(survey_command).stdout,
+    stderr: "towscan: the CSV file was lost: \"{name}\": {reason}\n",
+  }
+}
+
+test "a file that's removed is lost, and whatever took its place is left alone" with scenarios {
+  meddling: Meddling = each(:recreate, :move_onto, :remove)
+  with_tool(() => {
+    trial = meddle_at_first_instant(meddling)
+    expect trial.at_end.named == if meddling is :remove { none } else { other_results }
+    expect trial.result == lost_file(trial.name, "it was removed or replaced")
+  })
+}
+
+test "a file that's only renamed gets its results, even if its old name is taken" with scenarios {
+  meddling: Meddling = each(:rename, :rename_and_recreate)
+  with_tool(() => {
+    trial = meddle_at_first_instant(meddling)
+    expect trial.result == run_command("{survey_command} --csv whole.csv")
+    expect read_file("whole.csv") is some(whole) and trial.at_end.moved == whole
+    expect trial.at_end.named == if meddling is :rename { none } else { other_results }
+  })
+}
+
+test "a file that other results were copied into is lost, and left as it is" with scenarios {
+  with_tool(() => {
+    trial = meddle_at_first_instant(:copy_into)
+    expect trial.at_end.named == other_results
+    expect trial.result == lost_file(trial.name, "something else was written to it")
+  })
 }
 
 test "a replacement is left alone whenever it comes, even if the write fails" with scenarios {
