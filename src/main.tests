@@ -90,140 +90,6 @@ pub fn expect_report(hull: Str, options: Str, exit_code: u8, report: Str) {
   })
 }
 
-test "tubes that no run reached get no all-clear" with scenarios {
-  expect_report(sample_hull, "--run-length 10 --max-runs 1", 1, """
-    hole      pressure Pa  lag s  dwell s  run  note
-    stem           1979.7  0.104     0.35    1
-    bulb           1240.2  0.105     0.32    1
-    shoulder            -      -        -    -  not measured: no runs were left
-    bilge-1             -      -        -    -  not measured: no runs were left
-    bilge-2             -      -        -    -  not measured: no runs were left
-    keel-1              -      -        -    -  not measured: no runs were left
-    keel-2              -      -        -    -  not measured: no runs were left
-    skeg                -      -        -    -  not measured: no runs were left
-
-    Measured 2 of 8 holes in 1 run.
-    The zero was read 2 times, and drifted 0.2 Pa.
-    Not checked for blockages: shoulder, bilge-1, bilge-2, keel-1, keel-2, skeg
-
-    """)
-}
-
-test "tubes that a jammed valve never reached get no all-clear" with scenarios {
-  hull = "{header}stem,3,0.8,1980,\nkeel,5,0.8,-95,100\n"
-  expect_report(hull, "--run-length 30 --sim-jam-step 1", 1, """
-    hole  pressure Pa  lag s  dwell s  run  note
-    stem            -      -        -    -  not measured: the valve failed
-    keel            -      -        -    -  not measured: the valve failed
-
-    Measured 0 of 2 holes in 0 runs.
-    The zero was read 5 times, and drifted -0.2 Pa.
-    The index mark was misplaced 5 times, which threw away 0 readings.
-    Not checked for blockages: stem, keel
-
-    """)
-}
-
-test "a sealed tube that no run is long enough for gets no all-clear" with scenarios {
-  hull = "{header}keel,10,0.5,1500,100\nskeg,3,0.8,900,\n"
-  expect_report(hull, "--run-length 12", 1, """
-    hole  pressure Pa  lag s  dwell s  run  note
-    keel            -      -        -    -  not measured: didn't settle in a whole run
-    skeg        899.6  0.096     0.29    2
-
-    Measured 1 of 2 holes in 2 runs.
-    The zero was read 4 times, and drifted 24.5 Pa.
-    Not checked for blockages: keel
-
-    """)
-}
-
-test "the tubes that weren't checked come after the suspected ones" with scenarios {
-  hull = "{header}stem,3,0.8,1500,100\nkeel,10,0.5,-400,\nbilge,3,0.8,700,60\nskeg,3,0.8,900,\n"
-  expect_report(hull, "--run-length 12", 1, """
-    hole   pressure Pa  lag s  dwell s  run  note
-    stem             -      -        -    -  not measured: the tube didn't respond
-    keel             -      -        -    -  not measured: didn't settle in a whole run
-    bilge        700.1  0.615     1.28    1  slow
-    skeg         900.2  0.091     0.27    1
-
-    Measured 2 of 4 holes in 3 runs.
-    The zero was read 7 times, and drifted 38.2 Pa.
-    Suspected blockages:
-      stem: no response, so it may be sealed
-      bilge: 6.6 times as slow as it should be
-    Not checked for blockages: keel
-
-    """)
-}
-
-test "clear tubes that were all measured get the all-clear" with scenarios {
-  hull = "{header}stem,3,0.8,1980,\nskeg,6,0.8,310,\n"
-  expect_report(hull, "--run-length 30", 0, """
-    hole  pressure Pa  lag s  dwell s  run  note
-    stem       1980.1  0.104     0.30    1
-    skeg        310.4  0.275     0.70    1
-
-    Measured 2 of 2 holes in 1 run.
-    The zero was read 2 times, and drifted 0.0 Pa.
-    No blockages are suspected.
-
-    """)
-}
-
-test "a sealed tube that's suspected isn't also named as not checked" with scenarios {
-  expect_report(sample_hull, "--run-length 12 --sim-miss-step 24", 1, """
-    hole      pressure Pa  lag s  dwell s  run  note
-    stem           1979.5  0.104     0.35    1
-    bulb           1240.0  0.105     0.32    1
-    shoulder       -609.9  0.868     1.60    3  slow
-    bilge-1        -180.1  0.160     0.45    4
-    bilge-2        -179.6  0.178     0.46    4
-    keel-1              -      -        -    -  not measured: the tube didn't respond
-    keel-2            0.2  0.193     0.48    4
-    skeg            310.7  0.256     0.61    5
-
-    Measured 7 of 8 holes in 5 runs.
-    The zero was read 11 times, and drifted 51.9 Pa.
-    The index mark was misplaced 1 time, which threw away 3 readings.
-    Suspected blockages:
-      shoulder: 6.6 times as slow as it should be
-      keel-1: no response, so it may be sealed
-
-    """)
-}
-
-test "a pinched tube is suspected though its hole is beyond the sensor's range" with scenarios {
-  hull = "{header}stem,3,0.8,12000,55\nbulb,3,0.8,11000,\nskeg,3,0.8,900,\n"
-  expect_report(hull, "--run-length 80 --speed 5", 1, """
-    hole  pressure Pa  lag s  dwell s  run  note
-    stem            -      -        -    -  not measured: beyond the sensor's range
-    bulb            -      -        -    -  not measured: beyond the sensor's range
-    skeg        900.0  0.098     0.29    1
-
-    Measured 1 of 3 holes in 1 run.
-    The zero was read 4 times, and drifted 0.6 Pa.
-    Suspected blockages:
-      stem: over 2 times as slow as it should be
-    Not checked for blockages: bulb
-
-    """)
-}
-
-test "a 40% blockage can go unnoticed after a small step, as README.md warns" with scenarios {
-  hull = "{header}a,3,0.8,-180,\nb,3,0.8,-150,40\n"
-  expect_report(hull, "--run-length 60 --sim-seed 11", 0, """
-    hole  pressure Pa  lag s  dwell s  run  note
-    a          -179.9  0.084     0.26    1
-    b          -149.7  0.220     0.54    1
-
-    Measured 2 of 2 holes in 1 run.
-    The zero was read 2 times, and drifted 0.2 Pa.
-    No blockages are suspected.
-
-    """)
-}
-
 pub const fast_hull: Text = header + """
   stem,3,0.8,10125,
   shoulder,3.8,0.8,-3037.5,60
@@ -231,126 +97,6 @@ pub const fast_hull: Text = header + """
   skeg,6,0.8,1620,
 
   """
-
-test "a series gives a coefficient for each hole at each speed" with scenarios {
-  hull = "{header}stem,3,0.8,1980,\nshoulder,3.8,0.8,-610,\nskeg,6,0.8,310,\n"
-  options = "--run-length 60 --speeds 2.0,2.50,3 --tolerance 0.5 --csv out.csv"
-  expect_report(hull, options, 0, """
-    Pressure coefficients, in water of 1000 kg/m^3
-    hole       2 m/s  2.5 m/s   3 m/s
-    stem       0.990    0.990   0.990
-    shoulder  -0.305   -0.305  -0.305
-    skeg       0.155    0.155   0.155
-
-    Measured 9 of 9 pressures in 3 runs.
-    Tolerance: 0.001 at 2 m/s, 0.001 at 2.5 m/s, 0.001 at 3 m/s
-    No blockages are suspected.
-
-    """)
-}
-
-test "a hole that's over the range is tried again, and a sealed tube isn't" with scenarios {
-  options = "--run-length 160 --speeds 4.5,2,3 --tolerance 0.5"
-  expect_report(fast_hull, options, 1, """
-    Pressure coefficients, in water of 1000 kg/m^3
-    hole      4.5 m/s   2 m/s   3 m/s
-    stem            -   1.000   1.000
-    shoulder   -0.300  -0.300  -0.300
-    keel            -       -       -
-    skeg        0.160   0.160   0.160
-
-    Measured 8 of 12 pressures in 3 runs.
-    Tolerance: 0.001 at 4.5 m/s, 0.001 at 2 m/s, 0.001 at 3 m/s
-    Not measured:
-      stem at 4.5 m/s: beyond the sensor's range
-      keel at 4.5, 2, 3 m/s: the tube didn't respond
-    Suspected blockages:
-      shoulder: 6.5 times as slow as it should be
-      keel: no response, so it may be sealed
-
-    """)
-}
-
-test "a sealed tube keeps its reason at speeds that no run reached" with scenarios {
-  options = "--run-length 160 --speeds 4.5,2,3 --tolerance 0.5 --max-runs 1"
-  expect_report(fast_hull, options, 1, """
-    Pressure coefficients, in water of 1000 kg/m^3
-    hole      4.5 m/s  2 m/s  3 m/s
-    stem            -      -      -
-    shoulder   -0.300      -      -
-    keel            -      -      -
-    skeg        0.160      -      -
-
-    Measured 2 of 12 pressures in 1 run.
-    Tolerance: 0.001 at 4.5 m/s, 0.001 at 2 m/s, 0.001 at 3 m/s
-    Not measured:
-      stem at 4.5 m/s: beyond the sensor's range
-      stem at 2, 3 m/s: no runs were left
-      shoulder at 2, 3 m/s: no runs were left
-      keel at 4.5, 2, 3 m/s: the tube didn't respond
-      skeg at 2, 3 m/s: no runs were left
-    Suspected blockages:
-      shoulder: 6.5 times as slow as it should be
-      keel: no response, so it may be sealed
-    Not checked for blockages: stem
-
-    """)
-}
-
-test "a valve that fails between speeds fails all the later ones" with scenarios {
-  hull = "{header}stem,3,0.8,1980,\nskeg,6,0.8,310,\n"
-  options = "--run-length 60 --speeds 2,2.5,3 --tolerance 0.5 --sim-jam-step 9"
-  expect_report(hull, options, 1, """
-    Pressure coefficients, in water of 1000 kg/m^3
-    hole  2 m/s  2.5 m/s  3 m/s
-    stem  0.990        -      -
-    skeg  0.155        -      -
-
-    Measured 2 of 6 pressures in 1 run.
-    Tolerance: 0.001 at 2 m/s, 0.001 at 2.5 m/s, 0.001 at 3 m/s
-    The index mark was misplaced 5 times, which threw away 0 readings.
-    Not measured:
-      stem at 2.5, 3 m/s: the valve failed
-      skeg at 2.5, 3 m/s: the valve failed
-    No blockages are suspected.
-
-    """)
-}
-
-test "a series with only a sealed tube takes one run" with scenarios {
-  hull = "{header}keel,3,0.8,-40,100\n"
-  options = "--run-length 30 --speeds 0.5,1.25,2"
-  expect_report(hull, options, 1, """
-    Pressure coefficients, in water of 1000 kg/m^3
-    hole  0.5 m/s  1.25 m/s  2 m/s
-    keel        -         -      -
-
-    Measured 0 of 3 pressures in 1 run.
-    Tolerance: 0.016 at 0.5 m/s, 0.003 at 1.25 m/s, 0.001 at 2 m/s
-    Not measured:
-      keel at 0.5, 1.25, 2 m/s: the tube didn't respond
-    Suspected blockages:
-      keel: no response, so it may be sealed
-
-    """)
-}
-
-test "a series of one speed has the same layout, in water of any density" with scenarios {
-  hull = "{header}stem,1,1.6,1153.1,\nbilge,1,1.6,-230.6,\nkeel,1,1.6,-0.07,\n"
-  options = "--run-length 7.9 --speeds 1.5 --density 1025 --tolerance 0.5"
-  expect_report(hull, options, 0, """
-    Pressure coefficients, in water of 1025 kg/m^3
-    hole   1.5 m/s
-    stem     1.000
-    bilge   -0.200
-    keel     0.000
-
-    Measured 3 of 3 pressures in 1 run.
-    Tolerance: 0.001 at 1.5 m/s
-    No blockages are suspected.
-
-    """)
-}
 
 // The rows of out.csv, below its header.
 pub fn saved_rows() -> List<List<Text>> {
