@@ -50,6 +50,27 @@ test "a survey prints each hole's pressure" with scenarios {
   })
 }
 
+test "the list may come from standard input, with its columns in any order" with scenarios {
+  input = "bore_mm,hole,length_m\n0.8,bow,3\n0.8,mid,4\n0.8,stern,6\n"
+  with_tool(() => {
+    result = run_command("- --run-length 60 --speeds 2,3 --tolerance 0.5", input: input)
+    expect result == CommandResult {
+      stdout: """
+        Pressure coefficients, in water of 1000 kg/m^3
+        hole    2 m/s   3 m/s
+        bow     1.000   1.000
+        mid    -0.099  -0.099
+        stern   0.250   0.250
+
+        Measured 6 of 6 pressures in 2 runs.
+        Tolerance: 0.001 at 2 m/s, 0.001 at 3 m/s
+        No blockages are suspected.
+
+        """,
+    }
+  })
+}
+
 test "the options reach the scanner and the simulator" with scenarios {
   (options, exit_code, words) = each(
     ("--run-length 9 --max-runs 1", 1, "no runs were left"),

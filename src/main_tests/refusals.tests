@@ -29,6 +29,15 @@ test "a list of tubes that's refused leaves no file" with scenarios {
   })
 }
 
+test "a name that differs only in case is refused, and so is an unknown column" with scenarios {
+  with_tool(() => {
+    write_file("hull.csv", "{header}stem,3,0.8,1980,\nskeg,6,0.8,310,\nStem,4,0.8,900,\n")
+    expect run_command("hull.csv --run-length 60") == refusal("line 4: hole Stem is listed twice")
+    write_file("hull.csv", "hole,length_m,bore_mm,max_speed\nstem,3,0.8,4\n")
+    expect run_command("hull.csv --run-length 60") == refusal("unknown column \"max_speed\"")
+  })
+}
+
 test "a top speed that's out of range is refused, and leaves no file" with scenarios {
   input = "{top_speed_header}stem,3,0.8,4,1980,\ntransom,6,0.8,0,200,\n"
   with_tool(() => {

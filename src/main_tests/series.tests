@@ -122,3 +122,55 @@ test "a valve that fails between speeds fails all the later ones" with scenarios
 
     """)
 }
+
+test "a series says what a doubled step cost it" with scenarios {
+  hull = "{header}stem,3,0.8,1980,\nshoulder,3.8,0.8,-610,\nskeg,6,0.8,310,\n"
+  options = "--run-length 60 --speeds 2,3 --tolerance 0.5 --sim-double-step 8"
+  expect_report(hull, options, 0, """
+    Pressure coefficients, in water of 1000 kg/m^3
+    hole       2 m/s   3 m/s
+    stem       0.990   0.990
+    shoulder  -0.305  -0.305
+    skeg       0.155   0.155
+
+    Measured 6 of 6 pressures in 2 runs.
+    Tolerance: 0.001 at 2 m/s, 0.001 at 3 m/s
+    The index mark was misplaced 1 time, which threw away 2 readings.
+    No blockages are suspected.
+
+    """)
+}
+
+test "a tube that doesn't settle in a minute isn't checked" with scenarios {
+  hull = "{header}keel,30,0.3,1500,\n"
+  options = "--run-length 400 --speeds 2"
+  expect_report(hull, options, 1, """
+    Pressure coefficients, in water of 1000 kg/m^3
+    hole  2 m/s
+    keel      -
+
+    Measured 0 of 1 pressure in 1 run.
+    Tolerance: 0.001 at 2 m/s
+    Not measured:
+      keel at 2 m/s: didn't settle in a minute
+    Not checked for blockages: keel
+
+    """)
+}
+
+test "a slow start can leave the zero too far from a hole's reading" with scenarios {
+  hull = "{header}stem,3,0.8,1980,\n"
+  options = "--run-length 93.6 --speeds 3 --acceleration 0.1 --tolerance 0.5"
+  expect_report(hull, options, 1, """
+    Pressure coefficients, in water of 1000 kg/m^3
+    hole  3 m/s
+    stem      -
+
+    Measured 0 of 1 pressure in 1 run.
+    Tolerance: 0.001 at 3 m/s
+    Not measured:
+      stem at 3 m/s: the zero couldn't be read near enough in time
+    Not checked for blockages: stem
+
+    """)
+}

@@ -122,6 +122,39 @@ test "a sealed tube that was skipped at first is found at a lower speed" with sc
     """)
 }
 
+test "a tube that's far too slow keeps that reason above its top speed" with scenarios {
+  hull = "{top_speed_header}stem,3,0.8,,1980,\nchine,3.8,0.8,2.5,-400,85\n"
+  options = "--run-length 100 --speeds 2,3,2.5 --tolerance 0.5"
+  expect_report(hull, options, 1, """
+    Pressure coefficients, in water of 1000 kg/m^3
+    hole   2 m/s  3 m/s  2.5 m/s
+    stem   0.990  0.990    0.990
+    chine      -      -        -
+
+    Measured 3 of 6 pressures in 3 runs.
+    Tolerance: 0.001 at 2 m/s, 0.001 at 3 m/s, 0.001 at 2.5 m/s
+    Not measured:
+      chine at 2, 3, 2.5 m/s: the tube is far too slow
+    Suspected blockages:
+      chine: over 10 times as slow as it should be
+
+    """)
+}
+
+test "a single speed that's above every top speed takes no run" with scenarios {
+  hull = "{top_speed_header}chine,3.8,0.8,2.5,-900,\ntransom,6,0.8,2.99,450,100\n"
+  options = "--run-length 60 --speed 3"
+  expect_report(hull, options, 0, """
+    hole     pressure Pa  lag s  dwell s  run  note
+    chine              -      -        -    -  not measured: above its top speed
+    transom            -      -        -    -  not measured: above its top speed
+
+    Measured 0 of 2 holes in 0 runs.
+    Not checked for blockages: chine, transom
+
+    """)
+}
+
 test "a tube that's skipped at every speed may be sealed, so it's not checked" with scenarios {
   hull = "{top_speed_header}transom,6,0.8,1.5,200,100\n"
   expect_report(hull, "--run-length 60 {each("", "--speed 3")}", 0, """
