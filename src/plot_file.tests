@@ -1,7 +1,7 @@
-import ./helpers { measured, missed }
+import ./helpers { measured, missed, tubes_named }
 
 test "the file has a row for each speed and hole, with the whole series' verdict" {
-  tubes = ["stem", "keel, \"aft\"", "-1"].map(hole => Tube { hole, time_constant: 0.1 })
+  tubes = tubes_named(["stem", "keel, \"aft\"", "-1"])
   sweeps: List<Sweep> = [
     Sweep {
       speed: 4.0,

@@ -1,20 +1,16 @@
-import ./helpers { measured }
+import ./helpers { measured, missed, tubes_named }
 import ./ledger { Reason }
 import ./sensor { Zero }
 
 test "the report has every hole, and then what the designer should know" {
-  tubes = ["bow", "keel", "bilge", "skeg", "stern", "rudder"].map(hole => Tube {
-    hole,
-    time_constant: 0.1,
-  })
-
+  tubes = tubes_named(["bow", "keel", "bilge", "skeg", "stern", "rudder"])
   outcomes: List<Outcome> = [
     measured(1987.64, 0.1),
     measured(-0.04, 0.42, true),
-    Outcome { finding: :missed(:no_response), suspects_blockage: true },
-    Outcome { finding: :missed(:too_slow), suspects_blockage: true },
-    Outcome { finding: :missed(:run_too_short), suspects_blockage: true },
-    Outcome { finding: :missed(:out_of_runs) },
+    missed(:no_response, true),
+    missed(:too_slow, true),
+    missed(:run_too_short, true),
+    missed(:out_of_runs),
   ]
 
   zeros: List<Zero> = [Zero { time: 0s, level: 1.0 }, Zero { time: 9s, level: 3.5 }]
@@ -57,13 +53,11 @@ fn named_below_table(report: Str) -> (List<Text>, List<Text>) {
 fn each_outcome() -> Outcome {
   suspects_blockage = each(false, true)
   if each(false, true) { return measured(100.0, 0.3, suspects_blockage) }
-  Outcome { finding: :missed(each(Reason.all)), suspects_blockage }
+  missed(each(Reason.all), suspects_blockage)
 }
 
 test "however a survey ends, a tube is cleared, suspected or named as not checked" {
-  tubes = ["stem", "bilge", "keel"].first_items(each(1..=3))
-    .map(hole => Tube { hole, time_constant: 0.1 })
-
+  tubes = tubes_named(["stem", "bilge", "keel"].first_items(each(1..=3)))
   outcomes = tubes.map(_ => each_outcome())
   report = text(tubes, Sweep { speed: 2.0, outcomes }, Tally {})
   (suspected, unchecked) = named_below_table(report)

@@ -1,6 +1,6 @@
 import random
-import ./helpers { clear_tubes }
-import ./simulator { Faults, Tank }
+import ./helpers { clear_tubes, tank_with }
+import ./simulator { Faults }
 import ./tow { Tow }
 import ./tubes { TubeList }
 
@@ -15,7 +15,7 @@ fn simulate_survey(
   settings: Settings = usual,
   seed: Int = 1,
 ) -> Survey {
-  with Rig = Tank.new(list, tow, faults, seed) { survey(list.tubes, [tow.speed], settings) }
+  with Rig = tank_with(list, tow, faults, seed) { survey(list.tubes, [tow.speed], settings) }
 }
 
 // Pressures that are all far apart, so that a reading from the wrong hole can't pass.
@@ -182,7 +182,7 @@ test "what the sensor shows while accelerating makes no difference" (junk: i16) 
   truths = staircase(8)
   list = clear_tubes(truths, 0.05)
   surveys = [junk, 0].map(shown => {
-    with Rig = Tank.new(list, short_tow, Faults {}, 1) {
+    with Rig = tank_with(list, short_tow) {
       with Rig = (Jolting { junk: shown }) { survey(list.tubes, [2.0], usual) }
     }
   })
@@ -219,7 +219,7 @@ test "any hull is surveyed truly, through slips and drift" (
     doubled_steps: if doubles { steps } else { [] },
   }
 
-  (found, showed_mark) = with Rig = Tank.new(list, Tow { length: 16.0 }, faults, seed) {
+  (found, showed_mark) = with Rig = tank_with(list, Tow { length: 16.0 }, faults, seed) {
     (survey(list.tubes, [2.0], usual), Rig.step.calls.map(call => call.result == true))
   }
 
@@ -300,19 +300,16 @@ test "a slow tube's pressure is corrected for the drift during its visit" {
   expect found.is_all_ok(truths, 0.5)
 }
 
-// Surveys with a sensor that has been on for so long that it's off by the whole of the drift.
-fn survey_when_warm(list: TubeList, faults: Faults) -> Survey {
-  with Rig = Tank.new(list, long_tow, faults, 1) {
-    Rig.wait(3h)
-    survey(list.tubes, [2.0], usual)
-  }
-}
-
 test "a sensor that has drifted far still tells an open hole from a sealed tube" {
   truths = List.filled(4, each(0.0, 250.0, 500.0, -300.0))
   var list = clear_tubes(truths)
   list.truths[2].blocked_percent = 100.0
-  found = survey_when_warm(list, Faults { drift: each(-500.0, -250.0, 250.0, 500.0) })
+  faults = Faults { drift: each(-500.0, -250.0, 250.0, 500.0) }
+  found = with Rig = tank_with(list, long_tow, faults) {
+    Rig.wait(3h)  // The sensor is then off by the whole of the drift.
+    survey(list.tubes, [2.0], usual)
+  }
+
   expect found.marks(truths) == "ok ok no_response? ok"
 }
 
@@ -394,7 +391,7 @@ test "a valve that spoils every run ends the survey, though it works between the
   // two misplaced marks in a row.
   (runs_left, marks) = each((9, "run_too_short"), (10, "valve_fault"), (1000, "valve_fault"))
   list = clear_tubes([700.0], 5.0)
-  found = with Rig = Tank.new(list, short_tow, Faults {}, 1) {
+  found = with Rig = tank_with(list, short_tow) {
     with Rig = (Sticking { runs_left }) {
       survey(list.tubes, [2.0], Settings { ..usual, max_runs: 50 })
     }
@@ -577,10 +574,6 @@ test "a run with time for two visits to each slow tube measures all the others" 
   }
 }
 
-fn tank_for(list: TubeList, speeds: [Speed], length: F64, faults: Faults = Faults {}) -> Tank {
-  Tank.new(list, Tow { length, speed: speeds[0] }, faults, 1)
-}
-
 // Each speed's marks, given the pressures at the first.
 fn Survey.series_marks(self, truths: [F64], tolerance: F64 = 2.0) -> List<Text> {
   @sweeps.map(sweep => {
@@ -595,7 +588,7 @@ test "each speed has its own runs, though the last one had time to spare" {
   truths = [-1600.0, 1600.0, -800.0]  // far enough apart at any speed to need no second look
   list = clear_tubes(truths)
   speeds: List<Speed> = [2.0, 0.5, 3.0]
-  with Rig = tank_for(list, speeds, 200.0, Faults { drift: 500.0 }) {
+  with Rig = tank_with(list, Tow { length: 200.0, speed: speeds[0] }, Faults { drift: 500.0 }) {
     found = survey(list.tubes, speeds, usual)
     expect found.series_marks(truths) == ["ok ok ok", "ok ok ok", "ok ok ok"]
     expect found.sweeps.map(sweep => sweep.runs()) == [[1, 1, 1], [2, 2, 2], [3, 3, 3]]
@@ -617,7 +610,7 @@ test "a hopeless tube is never visited again, and any other is tried afresh" {
   }
 
   speeds: List<Speed> = [2.0, 1.0]
-  with Rig = tank_for(list, speeds, 200.0) {
+  with Rig = tank_with(list, Tow { length: 200.0, speed: speeds[0] }) {
     expect survey(list.tubes, speeds, usual).series_marks(truths)
       == ["no_response? too_slow? over_range ok? ok", "no_response? too_slow? ok ok? ok"]
 
@@ -630,7 +623,7 @@ test "a speed with nothing to visit takes no run" {
   var list = clear_tubes([700.0])
   list.truths[0].blocked_percent = 100.0
   speeds: List<Speed> = [2.0, 1.0, 3.0]
-  with Rig = tank_for(list, speeds, 60.0) {
+  with Rig = tank_with(list, Tow { length: 60.0, speed: speeds[0] }) {
     found = survey(list.tubes, speeds, Settings { ..usual, max_runs: each(1, 5) })
     expect found.series_marks([700.0]) == ["no_response?", "no_response?", "no_response?"]
     expect launched_speeds() == [2.0] and Rig.return_carriage never called
@@ -658,7 +651,7 @@ test "whatever stops a series is the reason for all that's still waiting" {
   )
 
   speeds: List<Speed> = [2.0, 1.0, 3.0]
-  with Rig = tank_for(list, speeds, 60.0, faults) {
+  with Rig = tank_with(list, Tow { length: 60.0, speed: speeds[0] }, faults) {
     found = survey(list.tubes, speeds, Settings { ..usual, max_runs })
     expect found.series_marks(truths) == marks.map(mark => "{mark}")
   }
@@ -677,7 +670,7 @@ test "no series misleads, and its first speed goes just as it would alone" (seed
   length = 18.0 + any_size(edit rng, 1.0, 40.0)
   faults = Faults { drift: 1000.0 * rng.float() - 500.0, missed_steps: [1 + rng.below(60)] }
   settings = Settings { tolerance: any_size(edit rng, 0.5, 99.0), max_runs: 1 + rng.below(9) }
-  (found, launched) = with Rig = tank_for(list, speeds, length, faults) {
+  (found, launched) = with Rig = tank_with(list, Tow { length, speed: speeds[0] }, faults) {
     (survey(list.tubes, speeds, settings), launched_speeds())
   }
 
@@ -698,7 +691,7 @@ test "the greatest pressure that a series can reach doesn't linger in the next z
   list = clear_tubes(truths, 0.00001)
   speeds: List<Speed> = [0.1, 25.0]
   tolerance: Tolerance = each(0.5, 2.0, 5.0)
-  with Rig = Tank.new(list, Tow { length: 400.0, speed: 0.1, acceleration: 5.0 }, Faults {}, 1) {
+  with Rig = tank_with(list, Tow { length: 400.0, speed: 0.1, acceleration: 5.0 }) {
     expect survey(list.tubes, speeds, Settings { tolerance }).series_marks(truths, tolerance)
       == ["over_range ok", "over_range ok"]
   }
@@ -710,7 +703,7 @@ test "a hole is skipped only above its top speed, in whatever order the speeds c
   list.tubes[0].top_speed = 2.49
   list.tubes[1].top_speed = 2.5
   speeds: List<Speed> = [3.0, 2.0, 2.5]
-  with Rig = tank_for(list, speeds, 100.0) {
+  with Rig = tank_with(list, Tow { length: 100.0, speed: speeds[0] }) {
     expect survey(list.tubes, speeds, usual).series_marks(truths)
       == ["skipped skipped ok", "ok ok ok", "skipped ok ok"]
 
@@ -723,7 +716,7 @@ test "a speed at which every hole is skipped takes no run" {
   var list = clear_tubes([700.0])
   list.tubes[0].top_speed = 2.5
   speeds: List<Speed> = [3.0, 2.0, 3.5, 2.5, 4.0]
-  with Rig = tank_for(list, speeds, 60.0) {
+  with Rig = tank_with(list, Tow { length: 60.0, speed: speeds[0] }) {
     found = survey(list.tubes, speeds, Settings { ..usual, max_runs: each(2, 5) })
     expect found.series_marks([700.0]) == ["skipped", "ok", "skipped", "ok", "skipped"]
     expect launched_speeds() == [2.0, 2.5] and Rig.return_carriage.calls.size == 1
@@ -740,7 +733,7 @@ test "a hole is skipped though the survey has already stopped" {
   )
 
   speeds: List<Speed> = [2.0, 1.0, 3.0, 2.5]
-  with Rig = tank_for(list, speeds, 60.0, faults) {
+  with Rig = tank_with(list, Tow { length: 60.0, speed: speeds[0] }, faults) {
     found = survey(list.tubes, speeds, Settings { ..usual, max_runs })
     expect found.series_marks([700.0]).join(" ") == marks
   }
@@ -752,7 +745,7 @@ test "a hopeless tube keeps its reason above its top speed, and isn't tried agai
   list.tubes[0].top_speed = 2.5
   list.truths[0].blocked_percent = percent
   speeds: List<Speed> = [3.0, 2.0, 3.5, 1.0]
-  with Rig = tank_for(list, speeds, 200.0) {
+  with Rig = tank_with(list, Tow { length: 200.0, speed: speeds[0] }) {
     expect survey(list.tubes, speeds, usual).series_marks([1500.0]).join(" ")
       == "skipped {mark} {mark} {mark}"
     expect launched_speeds() == [2.0]
@@ -803,7 +796,7 @@ test "no run stops at a hole that it's too fast for, and the rest are measured" 
   var list = clear_tubes(truths, 0.05)
   for edit tube in list.tubes { tube.top_speed = Speed(1.0 + 0.25 * F64(rng.below(12))) }
   length = 20.0 + any_size(edit rng, 0.1, 40.0)
-  found = with Rig = tank_for(list, speeds, length, Faults { drift: 500.0 }) {
+  found = with Rig = tank_with(list, Tow { length, speed: speeds[0] }, Faults { drift: 500.0 }) {
     with Rig = (Lookout { tubes: list.tubes }) { survey(list.tubes, speeds, usual) }
   }
 

@@ -1,5 +1,4 @@
 import ./helpers { clear_tubes, tank_with }
-import ./simulator { Faults, Tank }
 import ./tow { Tow }
 
 fn launch_at_first_hole() {
@@ -7,7 +6,7 @@ fn launch_at_first_hole() {
   Rig.launch(2.0)
 }
 
-test "a hole is measured at speed" with Rig = tank_with([700.0]) {
+test "a hole is measured at speed" with Rig = tank_with(clear_tubes([700.0])) {
   launch_at_first_hole()
   wait_while_accelerating()
   visit = watch(0.1, 2.0)
@@ -15,14 +14,15 @@ test "a hole is measured at speed" with Rig = tank_with([700.0]) {
   expect visit.start == 4040ms and visit.dwell < 500ms
 }
 
-test "speeding up, braking or standing still interrupts a visit" with Rig = tank_with([700.0]) {
+test "speeding up, braking or standing still interrupts a visit"
+    with Rig = tank_with(clear_tubes([700.0])) {
   launch_at_first_hole()
   Rig.wait(each(1s, 14_950ms, 20s))
   expect watch(0.1, 2.0).ending == :interrupted
 }
 
 test "a visit ends after a minute" {
-  with Rig = Tank.new(clear_tubes([700.0], 100.0), Tow { length: 200.0 }, Faults {}, 1) {
+  with Rig = tank_with(clear_tubes([700.0], 100.0), Tow { length: 200.0 }) {
     launch_at_first_hole()
     wait_while_accelerating()
     visit = watch(100.0, 2.0)
@@ -30,7 +30,8 @@ test "a visit ends after a minute" {
   }
 }
 
-test "a zero that braking cuts short is taken again at rest" with Rig = tank_with([0.0]) {
+test "a zero that braking cuts short is taken again at rest"
+    with Rig = tank_with(clear_tubes([0.0])) {
   Rig.launch(2.0)
   Rig.wait(14_880ms)
   zero = read_zero(2.0)
@@ -47,7 +48,7 @@ test "the drift is a straight line through two zeros" {
 
 test "the slowest carriage is waited for until it's at speed" {
   tow = Tow { length: 2000.0, speed: 4.47, acceleration: 0.01 }
-  with Rig = Tank.new(clear_tubes([700.0]), tow, Faults {}, 1) {
+  with Rig = tank_with(clear_tubes([700.0]), tow) {
     Rig.launch(tow.speed)
     wait_while_accelerating()
     expect Rig.motion() == :steady and Rig.now() == 447s

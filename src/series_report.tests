@@ -1,8 +1,6 @@
-import ./helpers { measured, missed }
+import ./helpers { measured, missed, tubes_named }
 import ./ledger { Outcome }
 import ./scan { Tally }
-
-fn tubes_named(holes: [Str]) -> List<Tube> { holes.map(hole => Tube { hole, time_constant: 0.1 }) }
 
 test "the report has every hole at every speed, and then what the designer should know" {
   sweeps: List<Sweep> = [

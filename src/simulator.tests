@@ -19,7 +19,8 @@ fn open_first_hole_at_speed() {
   Rig.open()
 }
 
-test "a run speeds up, holds its speed, brakes and stops" with Rig = tank_with([100.0]) {
+test "a run speeds up, holds its speed, brakes and stops"
+    with Rig = tank_with(clear_tubes([100.0])) {
   expect Rig.motion() == :at_rest
   Rig.launch(2.0)
   for (motion, time) in [
@@ -45,10 +46,10 @@ test "the mark shows once a turn, unless the valve slips" {
     (Faults { jam_step: 5 }, "...|||||"),
   )
 
-  with Rig = tank_with([1.0, 2.0], faults) { expect marks(8) == seen }
+  with Rig = tank_with(clear_tubes([1.0, 2.0]), faults: faults) { expect marks(8) == seen }
 }
 
-test "the sensor settles toward the hole's pressure" with Rig = tank_with([1000.0]) {
+test "the sensor settles toward the hole's pressure" with Rig = tank_with(clear_tubes([1000.0])) {
   open_first_hole_at_speed()
   Rig.wait(100ms)
   expect 545.0 < read_pascals() < 720.0
@@ -62,26 +63,28 @@ test "a sealed tube leaves the sensor as it was" {
     truths: [Truth { pressure: 900.0, blocked_percent: 100.0 }],
   }
 
-  with Rig = Tank.new(list, Tow { length: 30.0 }, Faults {}, 1) {
+  with Rig = tank_with(list) {
     open_first_hole_at_speed()
     Rig.wait(5s)
     expect read_pascals().is_near(0.0, 5.0)
   }
 }
 
-test "the sensor clips" with Rig = tank_with([9000.0]) {
+test "the sensor clips" with Rig = tank_with(clear_tubes([9000.0])) {
   open_first_hole_at_speed()
   Rig.wait(2s)
   expect Rig.sample().counts == 32767
 }
 
-test "the zero drifts as the sensor warms up" with Rig = tank_with([0.0], Faults { drift: 100.0 }) {
+test "the zero drifts as the sensor warms up"
+    with Rig = tank_with(clear_tubes([0.0]), faults: Faults { drift: 100.0 }) {
   Rig.open()
   Rig.wait(20m)
   expect read_pascals().is_near(63.2, 5.0)
 }
 
-test "each run has its own speed, and a pressure goes as its square" with Rig = tank_with([800.0]) {
+test "each run has its own speed, and a pressure goes as its square"
+    with Rig = tank_with(clear_tubes([800.0])) {
   _ = marks(2)
   Rig.open()
   for (speed, ramp_time, steady_time, pressure) in [

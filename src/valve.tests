@@ -1,7 +1,7 @@
-import ./helpers { tank_with }
+import ./helpers { clear_tubes, tank_with }
 import ./simulator { Faults }
 
-const three_holes: [F64] = [1.0, 2.0, 3.0]  // so five ports
+const three_holes = clear_tubes([1.0, 2.0, 3.0])  // so five ports
 
 fn whole_turn() {
   var turn = Turn.new(5)
@@ -18,7 +18,7 @@ test "a sound valve comes round to the mark" with Rig = tank_with(three_holes) {
 test "a slip at any step of a turn misplaces the mark, which is then found again" {
   step = each(1..=5)
   faults = each(Faults { missed_steps: [step] }, Faults { doubled_steps: [step] })
-  with Rig = tank_with(three_holes, faults) {
+  with Rig = tank_with(three_holes, faults: faults) {
     expect whole_turn() fails MisplacedMark {}
     expect find_mark(5)
     expect whole_turn() succeeds
@@ -26,18 +26,19 @@ test "a slip at any step of a turn misplaces the mark, which is then found again
 }
 
 test "a valve that's stuck on the mark doesn't pass for one that went round" {
-  with Rig = tank_with(three_holes, Faults { jam_step: 1 }) {
+  with Rig = tank_with(three_holes, faults: Faults { jam_step: 1 }) {
     expect whole_turn() fails MisplacedMark {}
   }
 }
 
 test "the search gives up on a valve that's stuck elsewhere" {
-  with Rig = tank_with(three_holes, Faults { jam_step: 3 }) { expect not find_mark(5) }
+  with Rig = tank_with(three_holes, faults: Faults { jam_step: 3 }) { expect not find_mark(5) }
 }
 
 test "the search takes three turns' steps at most" {
   missed = each(10, 11)
-  with Rig = tank_with(three_holes, Faults { missed_steps: List.filled_by(missed, i => i + 2) }) {
+  with Rig =
+      tank_with(three_holes, faults: Faults { missed_steps: List.filled_by(missed, i => i + 2) }) {
     expect find_mark(5) == (missed == 10) and Rig.step.calls.size == 15
   }
 }
@@ -54,7 +55,8 @@ test "the only turns that fool the mark are the two kinds that README.md names" 
     doubled_steps: steps.filter(step => moves[step - 1] == 2),
   }
 
-  with Rig = tank_with(List.filled(ports - rig.first_hole_port, 0.0), faults) {
+  holes = clear_tubes(List.filled(ports - rig.first_hole_port, 0.0))
+  with Rig = tank_with(holes, faults: faults) {
     var turn = Turn.new(ports)
     turn.finish() catch MisplacedMark(_) {
       expect moves.any(move => move != 1)
