@@ -15,38 +15,45 @@ fn simulate_survey(
   settings: Settings = usual,
   seed: Int = 1,
 ) -> Survey {
-  with Rig = tank_with(list, tow, faults, seed) { survey(list.tubes, [tow.speed], settings) }
+  found = with Rig = tank_with(list, tow, faults, seed) {
+    survey(list.tubes, [tow.speed], settings)
+  }
+
+  expect found.sweeps.size == 1
+  found
 }
 
 // Pressures that are all far apart, so that a reading from the wrong hole can't pass.
 fn staircase(count: Size) -> List<F64> { List.filled_by(count, i => 150.0 * F64(i) - 1000.0) }
 
-// Says "ok" for a hole that's within the tolerance, and adds "?" for a suspected blockage.
-fn Sweep.marks(self, truths: [F64], tolerance: F64 = 2.0) -> Text {
-  expect @outcomes.size == truths.size
-  marks = List.filled_by(truths.size, hole => {
-    mark: Text = match @outcomes[hole].finding {
-      :measured(found) => if found.pressure.is_near(truths[hole], tolerance) {
-        "ok"
-      } else {
-        "WRONG"
-      }
-      :missed(reason) => reason.name
-    }
-
-    if @outcomes[hole].suspects_blockage { "{mark}?" } else { mark }
+// Gives a word for each hole's outcome, and " / " between speeds. The word is "ok" for a pressure
+// that's within the tolerance, "WRONG" for any other, or else the reason that there's none. A "?"
+// follows it if a blockage is suspected. `truths` are the pressures at the first speed.
+fn describe(found: Survey, truths: [F64], tolerance: F64 = 2.0) -> Text {
+  sweeps = found.sweeps.map(sweep => {
+    expect sweep.outcomes.size == truths.size
+    scale = (sweep.speed / found.sweeps[0].speed).powi(2)
+    words = List.filled_by(
+      truths.size,
+      hole => word_for(sweep.outcomes[hole], truths[hole] * scale, tolerance),
+    )
+    words.join(" ")
   })
 
-  marks.join(" ")
+  sweeps.join(" / ")
 }
 
-fn Survey.marks(self, truths: [F64], tolerance: F64 = 2.0) -> Text {
-  expect @sweeps.size == 1
-  @sweeps[0].marks(truths, tolerance)
+fn word_for(outcome: Outcome, truth: F64, tolerance: F64) -> Text {
+  word: Text = match outcome.finding {
+    :measured(found) => if found.pressure.is_near(truth, tolerance) { "ok" } else { "WRONG" }
+    :missed(reason) => reason.name
+  }
+
+  if outcome.suspects_blockage { "{word}?" } else { word }
 }
 
-fn Survey.is_all_ok(self, truths: [F64], tolerance: F64 = 2.0) -> Bool {
-  @marks(truths, tolerance).words().all(mark => mark == "ok")
+fn is_all_ok(found: Survey, truths: [F64], tolerance: F64 = 2.0) -> Bool {
+  describe(found, truths, tolerance).words().all(outcome => outcome == "ok")
 }
 
 fn Survey.measurement(self, hole: Size) -> Measurement {
@@ -62,14 +69,14 @@ fn Sweep.runs(self) -> List<Int> {
 test "holes that don't fit in a run are carried into the next, through the drift" {
   truths = staircase(16)
   found = simulate_survey(clear_tubes(truths), short_tow, Faults { drift: 300.0 })
-  expect found.is_all_ok(truths)
+  expect is_all_ok(found, truths)
   expect 3 <= found.tally.runs <= 4
 }
 
 test "a long run goes back to the zero port" {
   truths = staircase(20)
   found = simulate_survey(clear_tubes(truths, 1.0), long_tow, Faults { drift: -500.0 })
-  expect found.is_all_ok(truths) and found.tally.runs == 1
+  expect is_all_ok(found, truths) and found.tally.runs == 1
   zeros = found.tally.zeros
   expect zeros.size >= 4
   for index in 1..zeros.size { expect zeros[index].time - zeros[index - 1].time < 20s }
@@ -80,20 +87,21 @@ test "a slip at any step is caught, and no hole gets another's pressure" {
   truths = staircase(6)
   step = each(1..=32)
   faults = each(Faults { missed_steps: [step] }, Faults { doubled_steps: [step] })
-  expect simulate_survey(clear_tubes(truths), short_tow, faults).is_all_ok(truths)
+  found = simulate_survey(clear_tubes(truths), short_tow, faults)
+  expect is_all_ok(found, truths)
 }
 
 test "a misplaced mark sends back even the holes that came before the slip" {
   // Finding the mark takes 8 steps, so this is the last step of the first lap.
   found = simulate_survey(clear_tubes(staircase(6)), faults: Faults { missed_steps: [16] })
   expect found.tally.misplaced_marks == 1 and found.tally.discarded_visits == 6
-  expect found.is_all_ok(staircase(6))
+  expect is_all_ok(found, staircase(6))
 }
 
 test "a jammed valve keeps what was confirmed, and nothing since" {
   truths = staircase(6)
   lost = "valve_fault valve_fault valve_fault"
-  (jam_step, marks) = each(
+  (jam_step, outcomes) = each(
     (3, "{lost} {lost}"),
     (14, "{lost} {lost}"),
     (17, "ok ok ok {lost}"),  // on the mark
@@ -101,14 +109,14 @@ test "a jammed valve keeps what was confirmed, and nothing since" {
   )
 
   found = simulate_survey(clear_tubes(truths, 0.15), short_tow, Faults { jam_step })
-  expect found.marks(truths) == marks
+  expect describe(found, truths) == outcomes
 }
 
 test "the last run leaves the other holes with a reason" {
   truths = staircase(5)
   settings = Settings { ..usual, max_runs: 1 }
   found = simulate_survey(clear_tubes(truths, 0.15), short_tow, settings: settings)
-  expect found.marks(truths) == "ok ok ok out_of_runs out_of_runs" and found.tally.runs == 1
+  expect describe(found, truths) == "ok ok ok out_of_runs out_of_runs" and found.tally.runs == 1
 }
 
 test "a tube that needs more than a run gets one whole run, and holds up no others" {
@@ -116,7 +124,7 @@ test "a tube that needs more than a run gets one whole run, and holds up no othe
   var list = clear_tubes(truths)
   list.tubes[1].time_constant = 5.0
   found = simulate_survey(list, short_tow)
-  expect found.marks(truths) == "ok run_too_short ok" and found.tally.runs == 2
+  expect describe(found, truths) == "ok run_too_short ok" and found.tally.runs == 2
 }
 
 test "blockages are suspected, and measured where they can be" {
@@ -126,18 +134,20 @@ test "blockages are suspected, and measured where they can be" {
     list.truths[hole].blocked_percent = percent
   }
 
-  expect simulate_survey(list).marks(truths) == "ok ok? too_slow? no_response? ok"
+  found = simulate_survey(list)
+  expect describe(found, truths) == "ok ok? too_slow? no_response? ok"
 }
 
 test "a hole beyond the sensor's range doesn't spoil the next" {
   truths = [100_000.0, 300.0]
-  expect simulate_survey(clear_tubes(truths)).marks(truths) == "over_range ok"
+  found = simulate_survey(clear_tubes(truths))
+  expect describe(found, truths) == "over_range ok"
 }
 
 test "holes at the same pressure as the last one, or at zero, aren't taken for blocked" {
   truths = [0.0, 0.0, 500.0, 500.0, 503.0, -150.0, -150.0, 250.0, 250.0, 0.0, 3.0]
   found = simulate_survey(clear_tubes(truths), each(short_tow, long_tow), Faults { drift: 500.0 })
-  expect found.is_all_ok(truths)
+  expect is_all_ok(found, truths)
 }
 
 test "a sealed tube is found even if its hole is at the pressure in the sensor" {
@@ -145,7 +155,8 @@ test "a sealed tube is found even if its hole is at the pressure in the sensor" 
   truths = [pressure, pressure, pressure]
   var list = clear_tubes(truths)
   list.truths[1].blocked_percent = 100.0
-  expect simulate_survey(list).marks(truths) == "ok no_response? ok"
+  found = simulate_survey(list)
+  expect describe(found, truths) == "ok no_response? ok"
 }
 
 test "quick tubes fill the end of a run that a slow one wouldn't fit in" {
@@ -153,7 +164,7 @@ test "quick tubes fill the end of a run that a slow one wouldn't fit in" {
   var list = clear_tubes(truths, 0.05)
   for hole in [0, 1] { list.tubes[hole].time_constant = 0.3 }
   found = simulate_survey(list, short_tow)
-  expect found.is_all_ok(truths)
+  expect is_all_ok(found, truths)
   expect found.sweeps[0].runs() == [1, 2, 1, 1]
 }
 
@@ -187,10 +198,10 @@ test "what the sensor shows while accelerating makes no difference" (junk: i16) 
     }
   })
 
-  expect surveys[0] == surveys[1] and surveys[0].is_all_ok(truths)
+  expect surveys[0] == surveys[1] and is_all_ok(surveys[0], truths)
 }
 
-table Condition | percent: F64 | mark: Str {
+table Condition | percent: F64 | outcome: Str {
   clear         | 0.0          | "ok"
   pinched       | 58.0         | "ok?"
   sealed        | 100.0        | "no_response?"
@@ -232,8 +243,8 @@ test "any hull is surveyed truly, through slips and drift" (
 
   // Three doubled steps can hide the mark for three turns, which ends the survey.
   lost_the_mark = showed_mark.size >= 3 * ports and not showed_mark.last_items(3 * ports).has(true)
-  for hole, mark in found.marks(truths).words().list() {
-    expect mark == holes[hole].2.mark or (lost_the_mark and mark == "valve_fault")
+  for hole, outcome in describe(found, truths).words().list() {
+    expect outcome == holes[hole].2.outcome or (lost_the_mark and outcome == "valve_fault")
   }
 }
 
@@ -241,17 +252,17 @@ test "a valve that jumps the mark three times running has failed, but keeps what
   truths = [0.0, 0.0, 0.0]
   faults = Faults { doubled_steps: [16, 24, 28, 32] }
   found = simulate_survey(clear_tubes(truths, 0.05), Tow { length: 16.0 }, faults)
-  expect found.marks(truths) == "ok valve_fault valve_fault"
+  expect describe(found, truths) == "ok valve_fault valve_fault"
 }
 
 test "a pressure isn't printed if its zeros are too far apart to follow the drift" {
   // Speeding up and braking take 400 s each, and the zero can't be read meanwhile. The shorter run
   // has time at speed for a hole, but not for the zero after it.
   truths = staircase(2)
-  (length, marks) = each((1602.4, "drift_unknown drift_unknown"), (1700.0, "ok ok"))
+  (length, outcomes) = each((1602.4, "drift_unknown drift_unknown"), (1700.0, "ok ok"))
   tow = Tow { length, speed: 4.0, acceleration: 0.01 }
   found = simulate_survey(clear_tubes(truths, 0.2), tow, Faults { drift: 500.0 })
-  expect found.marks(truths) == marks
+  expect describe(found, truths) == outcomes
 }
 
 // A pressure that's outside the tolerance is too rare for a test to meet, even with half the
@@ -266,7 +277,7 @@ test "the errors are a small part of whichever tolerance was asked for" {
     Settings { tolerance },
   )
 
-  expect found.is_all_ok(truths, tolerance)
+  expect is_all_ok(found, truths, tolerance)
   errors = List.filled_by(truths.size, hole => found.measurement(hole).pressure - truths[hole])
   expect (errors.sum(error => error * error) / F64(errors.size)).sqrt() < tolerance / 5.0
 }
@@ -285,11 +296,11 @@ test "a looser tolerance spends less time on each hole, and on the zero" {
 
 test "how far apart the zeros may be depends on the tolerance" {
   // The carriage takes 400 s to speed up after the first zero, so the drift could curve a little.
-  (tolerance, marks) = each((Tolerance(1.0), "drift_unknown"), (Tolerance(2.0), "ok"))
+  (tolerance, outcomes) = each((Tolerance(1.0), "drift_unknown"), (Tolerance(2.0), "ok"))
   tow = Tow { length: 1800.0, speed: 4.0, acceleration: 0.01 }
   settings = Settings { tolerance }
   found = simulate_survey(clear_tubes([900.0], 5.0), tow, Faults { drift: 500.0 }, settings)
-  expect found.marks([900.0], tolerance) == marks
+  expect describe(found, [900.0], tolerance) == outcomes
 }
 
 test "a slow tube's pressure is corrected for the drift during its visit" {
@@ -297,7 +308,7 @@ test "a slow tube's pressure is corrected for the drift during its visit" {
   truths = [1500.0, -900.0, 40.0, 700.0]
   faults = Faults { drift: each(-500.0, 500.0) }
   found = simulate_survey(clear_tubes(truths, 1.5), long_tow, faults, Settings { tolerance: 0.5 })
-  expect found.is_all_ok(truths, 0.5)
+  expect is_all_ok(found, truths, 0.5)
 }
 
 test "a sensor that has drifted far still tells an open hole from a sealed tube" {
@@ -310,14 +321,15 @@ test "a sensor that has drifted far still tells an open hole from a sealed tube"
     survey(list.tubes, [2.0], usual)
   }
 
-  expect found.marks(truths) == "ok ok no_response? ok"
+  expect describe(found, truths) == "ok ok no_response? ok"
 }
 
 test "a second look that's redone after a slip starts from another pressure too" {
   truths = List.filled(3, each(0.0, 300.0, 500.0))
   step = each(1..=25)
   faults = each(Faults { missed_steps: [step] }, Faults { doubled_steps: [step] })
-  expect simulate_survey(clear_tubes(truths, 0.02), faults: faults).is_all_ok(truths)
+  found = simulate_survey(clear_tubes(truths, 0.02), faults: faults)
+  expect is_all_ok(found, truths)
 }
 
 // Spoils each lap that has an x in `laps`, by leaving the valve on the mark at its first step.
@@ -339,7 +351,7 @@ fn spoil_laps(laps: Str, holes: Size) -> Faults {
 
 test "the fifth misplaced mark in a row ends the survey, and a good lap starts the count again" {
   lost = "valve_fault valve_fault valve_fault"
-  (laps, marks) = each(
+  (laps, outcomes) = each(
     ("xxxx", "ok ok ok ok ok ok"),
     ("xxxxx", "{lost} {lost}"),
     ("xxxx.xxxx", "ok ok ok ok ok ok"),
@@ -348,7 +360,7 @@ test "the fifth misplaced mark in a row ends the survey, and a good lap starts t
 
   truths = staircase(6)
   found = simulate_survey(clear_tubes(truths, 0.15), short_tow, spoil_laps(laps, 6))
-  expect found.marks(truths) == marks and found.tally.misplaced_marks == laps.count("x")
+  expect describe(found, truths) == outcomes and found.tally.misplaced_marks == laps.count("x")
 }
 
 test "a hole isn't called over the range because the last one left the sensor past its limit" {
@@ -356,7 +368,7 @@ test "a hole isn't called over the range because the last one left the sensor pa
   // would have clipped.
   truths = [each(-20.0, 20.0) * F64(each(410..450)), 300.0]
   found = simulate_survey(clear_tubes(truths, 0.01), settings: Settings { tolerance: 10.0 })
-  expect found.marks(truths, 10.0).ends_with(" ok")
+  expect describe(found, truths, 10.0).ends_with(" ok")
 }
 
 test "a sealed tube is found although noise clips the pressure that the last hole left" {
@@ -364,7 +376,8 @@ test "a sealed tube is found although noise clips the pressure that the last hol
   var list = clear_tubes(truths, 0.001)
   list.tubes[1].time_constant = 2.0
   list.truths[1].blocked_percent = 100.0
-  expect simulate_survey(list).marks(truths) == "ok no_response?"
+  found = simulate_survey(list)
+  expect describe(found, truths) == "ok no_response?"
 }
 
 // A valve that misses its first step after the carriage starts to brake, in each of its first runs.
@@ -389,7 +402,7 @@ Sticking is Rig {
 test "a valve that spoils every run ends the survey, though it works between them" {
   // Each spoiled lap is followed by a good one that's too late to see anything, so there are never
   // two misplaced marks in a row.
-  (runs_left, marks) = each((9, "run_too_short"), (10, "valve_fault"), (1000, "valve_fault"))
+  (runs_left, outcomes) = each((9, "run_too_short"), (10, "valve_fault"), (1000, "valve_fault"))
   list = clear_tubes([700.0], 5.0)
   found = with Rig = tank_with(list, short_tow) {
     with Rig = (Sticking { runs_left }) {
@@ -397,14 +410,14 @@ test "a valve that spoils every run ends the survey, though it works between the
     }
   }
 
-  expect found.tally.runs == 10 and found.marks([700.0]) == marks
+  expect found.tally.runs == 10 and describe(found, [700.0]) == outcomes
 }
 
 test "a survey that keeps something from each run can take any number of them" {
   truths = staircase(12)
   found = simulate_survey(clear_tubes(truths, 5.0), short_tow)
   expect found.tally.runs == 12
-  expect found.marks(truths).words().all(mark => mark == "run_too_short")
+  expect describe(found, truths).words().all(outcome => outcome == "run_too_short")
 }
 
 test "a tube that runs out of time says which limit it met, and is suspected only if it's pinched" {
@@ -413,7 +426,8 @@ test "a tube that runs out of time says which limit it met, and is suspected onl
   (percent, suspicion) = each((0.0, ""), (55.0, "?"))
   var list = clear_tubes([5000.0], time_constant)
   list.truths[0].blocked_percent = percent
-  expect simulate_survey(list, tow).marks([5000.0]) == "{reason}{suspicion}"
+  found = simulate_survey(list, tow)
+  expect describe(found, [5000.0]) == "{reason}{suspicion}"
 }
 
 test "a second look moves the sensor through the quickest and the slowest of clear tubes" {
@@ -423,7 +437,7 @@ test "a second look moves the sensor through the quickest and the slowest of cle
   list.tubes[1].time_constant = each(0.00001, 28.0)
   faults = Faults { drift: each(-500.0, 500.0) }
   found = simulate_survey(list, Tow { length: 400.0 }, faults, Settings { tolerance: 0.5 })
-  expect found.marks(truths, 0.5) is "ok ok" | "ok dwell_too_long"
+  expect describe(found, truths, 0.5) is "ok ok" | "ok dwell_too_long"
 }
 
 // Each power of ten in the range is as likely as any other.
@@ -448,11 +462,11 @@ test "no survey misleads, at any tolerance and with tubes of any size" (seed: u3
   tow = Tow { length: 8.0 + any_size(edit rng, 12.0, 100.0) }
   faults = Faults { drift: 1000.0 * rng.float() - 500.0, missed_steps: [1 + rng.below(40)] }
   found = simulate_survey(list, tow, faults, Settings { tolerance }, seed)
-  for hole, mark in found.marks(truths, tolerance).words().list() {
+  for hole, outcome in describe(found, truths, tolerance).words().list() {
     percent = list.truths[hole].blocked_percent
-    expect not mark.starts_with("WRONG")
-    if percent == 0.0 { expect mark == "ok" }
-    if percent == 100.0 { expect mark == "no_response?" }
+    expect not outcome.starts_with("WRONG")
+    if percent == 0.0 { expect outcome == "ok" }
+    if percent == 100.0 { expect outcome == "no_response?" }
   }
 }
 
@@ -474,7 +488,7 @@ test "a slow tube with a small step is within the tolerance, though the drift be
   list = clear_tubes([pressure], time_constant)
   settings = Settings { tolerance }
   found = simulate_survey(list, long_tow, Faults { drift: 500.0 }, settings, each(0..60))
-  expect found.marks([pressure], tolerance) is "ok" | "dwell_too_long"
+  expect describe(found, [pressure], tolerance) is "ok" | "dwell_too_long"
 }
 
 // Noise can hide an error of half the tolerance, so this sensor has just enough to blur its counts.
@@ -486,8 +500,8 @@ test "the drift takes only its share of the tolerance, whatever the tube and the
   faults = Faults { drift: 500.0, noise: 0.15 }
   list = clear_tubes([pressure], time_constant)
   found = simulate_survey(list, long_tow, faults, Settings { tolerance })
-  mark = found.marks([pressure], tolerance / 3.0)
-  expect mark == "ok" or (time_constant >= 2.0 and mark is "dwell_too_long" | "drift_unknown")
+  outcome = describe(found, [pressure], tolerance / 3.0)
+  expect outcome == "ok" or (time_constant >= 2.0 and outcome is "dwell_too_long" | "drift_unknown")
 }
 
 test "a quick hole isn't given up because a slow one kept its lap from the zero port" {
@@ -496,7 +510,7 @@ test "a quick hole isn't given up because a slow one kept its lap from the zero 
   list.tubes[1].time_constant = 45.0
   tow = Tow { length: 400.0, acceleration: 0.15 }
   found = simulate_survey(list, tow, settings: Settings { tolerance: 0.5 })
-  expect found.marks(truths, 0.5) == "ok dwell_too_long"
+  expect describe(found, truths, 0.5) == "ok dwell_too_long"
 }
 
 test "a hole that's measured on its own is measured whatever comes after it" {
@@ -506,14 +520,14 @@ test "a hole that's measured on its own is measured whatever comes after it" {
   settings = Settings { tolerance: each(0.5, 0.7), max_runs: 1 }
   time_constant = each(0.05, 1.0, 3.0)
   alone = simulate_survey(clear_tubes([900.0], time_constant), tow, settings: settings)
-  expect alone.is_all_ok([900.0], settings.tolerance)
+  expect is_all_ok(alone, [900.0], settings.tolerance)
 
   // The scanner can't tell beforehand that a pinched tube will be slow.
   truths = [900.0, -900.0, 300.0]
   var list = clear_tubes(truths, time_constant)
   (list.tubes[1].time_constant, list.truths[1].blocked_percent) = each((45.0, 0.0), (6.0, 60.0))
   found = simulate_survey(list, tow, settings: settings)
-  expect found.marks(truths, settings.tolerance).starts_with("ok ")
+  expect describe(found, truths, settings.tolerance).starts_with("ok ")
 }
 
 test "a new lap doesn't spend the rest of the run on a tube that the last one passed over" {
@@ -530,7 +544,7 @@ test "a second look goes ahead of a tube that wouldn't settle in the rest of the
   var list = clear_tubes(truths)
   list.tubes[2].time_constant = 20.0
   found = simulate_survey(list, Tow { length: 30.0 }, settings: Settings { ..usual, max_runs: 1 })
-  expect found.marks(truths) == "ok ok out_of_runs"
+  expect describe(found, truths) == "ok ok out_of_runs"
 }
 
 test "tubes that are too slow for a run take no time from those that aren't" (seed: u32) {
@@ -545,8 +559,8 @@ test "tubes that are too slow for a run take no time from those that aren't" (se
 
   settings = Settings { ..usual, max_runs: 1 }
   found = simulate_survey(list, Tow { length: 128.0 }, settings: settings)
-  for hole, mark in found.marks(truths).words().list() {
-    expect mark == if list.tubes[hole].time_constant < 1.0 { "ok" } else { "out_of_runs" }
+  for hole, outcome in describe(found, truths).words().list() {
+    expect outcome == if list.tubes[hole].time_constant < 1.0 { "ok" } else { "out_of_runs" }
   }
 }
 
@@ -557,7 +571,7 @@ test "a hole whose pressure was withheld isn't tried over and over while others 
   list.tubes[1].time_constant = 20.0
   settings = Settings { tolerance: 0.5, max_runs: 1 }
   found = simulate_survey(list, Tow { length: 600.0 }, settings: settings)
-  expect found.marks(truths, 0.5) == "ok out_of_runs" + " ok".repeat(10)
+  expect describe(found, truths, 0.5) == "ok out_of_runs" + " ok".repeat(10)
 }
 
 test "a run with time for two visits to each slow tube measures all the others" {
@@ -568,18 +582,10 @@ test "a run with time for two visits to each slow tube measures all the others" 
   list.tubes[each(3, 7)].time_constant = each(3.0, 17.0, 20.0)
   settings = Settings { tolerance: 0.5, max_runs: 1 }
   found = simulate_survey(list, Tow { length: 800.0 }, settings: settings)
-  for hole, mark in found.marks(truths, 0.5).words().list() {
+  for hole, outcome in describe(found, truths, 0.5).words().list() {
     is_slow = list.tubes[hole].time_constant > 3.0
-    expect mark == "ok" or (is_slow and mark is "out_of_runs" | "dwell_too_long")
+    expect outcome == "ok" or (is_slow and outcome is "out_of_runs" | "dwell_too_long")
   }
-}
-
-// Each speed's marks, given the pressures at the first.
-fn Survey.series_marks(self, truths: [F64], tolerance: F64 = 2.0) -> List<Text> {
-  @sweeps.map(sweep => {
-    scale = (sweep.speed / @sweeps[0].speed).powi(2)
-    sweep.marks(truths.map(truth => truth * scale), tolerance)
-  })
 }
 
 fn launched_speeds() -> List<F64> { Rig.launch.calls.map(call => F64(call.args.speed)) }
@@ -590,7 +596,7 @@ test "each speed has its own runs, though the last one had time to spare" {
   speeds: List<Speed> = [2.0, 0.5, 3.0]
   with Rig = tank_with(list, Tow { length: 200.0, speed: speeds[0] }, Faults { drift: 500.0 }) {
     found = survey(list.tubes, speeds, usual)
-    expect found.series_marks(truths) == ["ok ok ok", "ok ok ok", "ok ok ok"]
+    expect describe(found, truths) == "ok ok ok / ok ok ok / ok ok ok"
     expect found.sweeps.map(sweep => sweep.runs()) == [[1, 1, 1], [2, 2, 2], [3, 3, 3]]
     expect launched_speeds() == [2.0, 0.5, 3.0]
 
@@ -611,8 +617,9 @@ test "a hopeless tube is never visited again, and any other is tried afresh" {
 
   speeds: List<Speed> = [2.0, 1.0]
   with Rig = tank_with(list, Tow { length: 200.0, speed: speeds[0] }) {
-    expect survey(list.tubes, speeds, usual).series_marks(truths)
-      == ["no_response? too_slow? over_range ok? ok", "no_response? too_slow? ok ok? ok"]
+    found = survey(list.tubes, speeds, usual)
+    expect describe(found, truths)
+      == "no_response? too_slow? over_range ok? ok / no_response? too_slow? ok ok? ok"
 
     // The first speed opens the sensor ten times. The second needs two zeros and three holes.
     expect Rig.open.calls.size == 10 + 5
@@ -625,7 +632,7 @@ test "a speed with nothing to visit takes no run" {
   speeds: List<Speed> = [2.0, 1.0, 3.0]
   with Rig = tank_with(list, Tow { length: 60.0, speed: speeds[0] }) {
     found = survey(list.tubes, speeds, Settings { ..usual, max_runs: each(1, 5) })
-    expect found.series_marks([700.0]) == ["no_response?", "no_response?", "no_response?"]
+    expect describe(found, [700.0]) == "no_response? / no_response? / no_response?"
     expect launched_speeds() == [2.0] and Rig.return_carriage never called
   }
 }
@@ -638,7 +645,7 @@ test "whatever stops a series is the reason for all that's still waiting" {
     ("ok no_response?", "out_of_runs no_response?", "valve_fault no_response?")
 
   // Finding the mark takes 4 steps, the first speed 8, and each of the others 4.
-  (max_runs, faults, marks) = each(
+  (max_runs, faults, outcomes) = each(
     (1, Faults {}, [ok, no_runs, no_runs]),
     (2, Faults {}, [ok, ok, no_runs]),
     (3, Faults {}, [ok, ok, ok]),
@@ -653,7 +660,7 @@ test "whatever stops a series is the reason for all that's still waiting" {
   speeds: List<Speed> = [2.0, 1.0, 3.0]
   with Rig = tank_with(list, Tow { length: 60.0, speed: speeds[0] }, faults) {
     found = survey(list.tubes, speeds, Settings { ..usual, max_runs })
-    expect found.series_marks(truths) == marks.map(mark => "{mark}")
+    expect describe(found, truths) == outcomes.join(" / ")
   }
 }
 
@@ -676,11 +683,11 @@ test "no series misleads, and its first speed goes just as it would alone" (seed
 
   alone = simulate_survey(list, Tow { length, speed: speeds[0] }, faults, settings)
   expect found.sweeps[0] == alone.sweeps[0]
-  for index, marks in found.series_marks(truths, settings.tolerance) {
-    expect not marks.contains("WRONG")
+  for index, outcomes in describe(found, truths, settings.tolerance).split_text(" / ").list() {
+    expect not outcomes.contains("WRONG")
     expect found.sweeps[index].runs().all(run => run == 0 or launched[run - 1] == speeds[index])
-    for hole, mark in marks.words().list() {
-      if list.truths[hole].blocked_percent == 0.0 { expect not mark.ends_with("?") }
+    for hole, outcome in outcomes.words().list() {
+      if list.truths[hole].blocked_percent == 0.0 { expect not outcome.ends_with("?") }
     }
   }
 }
@@ -692,8 +699,8 @@ test "the greatest pressure that a series can reach doesn't linger in the next z
   speeds: List<Speed> = [0.1, 25.0]
   tolerance: Tolerance = each(0.5, 2.0, 5.0)
   with Rig = tank_with(list, Tow { length: 400.0, speed: 0.1, acceleration: 5.0 }) {
-    expect survey(list.tubes, speeds, Settings { tolerance }).series_marks(truths, tolerance)
-      == ["over_range ok", "over_range ok"]
+    found = survey(list.tubes, speeds, Settings { tolerance })
+    expect describe(found, truths, tolerance) == "over_range ok / over_range ok"
   }
 }
 
@@ -704,8 +711,8 @@ test "a hole is skipped only above its top speed, in whatever order the speeds c
   list.tubes[1].top_speed = 2.5
   speeds: List<Speed> = [3.0, 2.0, 2.5]
   with Rig = tank_with(list, Tow { length: 100.0, speed: speeds[0] }) {
-    expect survey(list.tubes, speeds, usual).series_marks(truths)
-      == ["skipped skipped ok", "ok ok ok", "skipped ok ok"]
+    found = survey(list.tubes, speeds, usual)
+    expect describe(found, truths) == "skipped skipped ok / ok ok ok / skipped ok ok"
 
     // Every turn has all five ports. The sensor is opened for six zeros and six holes.
     expect Rig.step.calls.size == 4 * 5 and Rig.open.calls.size == 6 + 6
@@ -718,7 +725,7 @@ test "a speed at which every hole is skipped takes no run" {
   speeds: List<Speed> = [3.0, 2.0, 3.5, 2.5, 4.0]
   with Rig = tank_with(list, Tow { length: 60.0, speed: speeds[0] }) {
     found = survey(list.tubes, speeds, Settings { ..usual, max_runs: each(2, 5) })
-    expect found.series_marks([700.0]) == ["skipped", "ok", "skipped", "ok", "skipped"]
+    expect describe(found, [700.0]) == "skipped / ok / skipped / ok / skipped"
     expect launched_speeds() == [2.0, 2.5] and Rig.return_carriage.calls.size == 1
   }
 }
@@ -726,28 +733,28 @@ test "a speed at which every hole is skipped takes no run" {
 test "a hole is skipped though the survey has already stopped" {
   var list = clear_tubes([700.0])
   list.tubes[0].top_speed = 2.5
-  (max_runs, faults, marks) = each(
-    (1, Faults {}, "ok out_of_runs skipped out_of_runs"),
-    (9, Faults { jam_step: 8 }, "ok valve_fault skipped valve_fault"),
-    (9, Faults { jam_step: 2 }, "valve_fault valve_fault skipped valve_fault"),
+  (max_runs, faults, outcomes) = each(
+    (1, Faults {}, "ok / out_of_runs / skipped / out_of_runs"),
+    (9, Faults { jam_step: 8 }, "ok / valve_fault / skipped / valve_fault"),
+    (9, Faults { jam_step: 2 }, "valve_fault / valve_fault / skipped / valve_fault"),
   )
 
   speeds: List<Speed> = [2.0, 1.0, 3.0, 2.5]
   with Rig = tank_with(list, Tow { length: 60.0, speed: speeds[0] }, faults) {
     found = survey(list.tubes, speeds, Settings { ..usual, max_runs })
-    expect found.series_marks([700.0]).join(" ") == marks
+    expect describe(found, [700.0]) == outcomes
   }
 }
 
 test "a hopeless tube keeps its reason above its top speed, and isn't tried again below it" {
-  (percent, mark) = each((100.0, "no_response?"), (80.0, "too_slow?"))
+  (percent, outcome) = each((100.0, "no_response?"), (80.0, "too_slow?"))
   var list = clear_tubes([1500.0])
   list.tubes[0].top_speed = 2.5
   list.truths[0].blocked_percent = percent
   speeds: List<Speed> = [3.0, 2.0, 3.5, 1.0]
   with Rig = tank_with(list, Tow { length: 200.0, speed: speeds[0] }) {
-    expect survey(list.tubes, speeds, usual).series_marks([1500.0]).join(" ")
-      == "skipped {mark} {mark} {mark}"
+    found = survey(list.tubes, speeds, usual)
+    expect describe(found, [1500.0]) == "skipped / {outcome} / {outcome} / {outcome}"
     expect launched_speeds() == [2.0]
   }
 }
@@ -800,10 +807,10 @@ test "no run stops at a hole that it's too fast for, and the rest are measured" 
     with Rig = (Lookout { tubes: list.tubes }) { survey(list.tubes, speeds, usual) }
   }
 
-  for index, marks in found.series_marks(truths) {
-    for hole, mark in marks.words().list() {
+  for index, outcomes in describe(found, truths).split_text(" / ").list() {
+    for hole, outcome in outcomes.words().list() {
       is_allowed = list.tubes[hole].top_speed is some(top) and speeds[index] <= top
-      expect mark == if is_allowed { "ok" } else { "skipped" }
+      expect outcome == if is_allowed { "ok" } else { "skipped" }
     }
   }
 }
