@@ -4,11 +4,11 @@ import ./simulator { Faults }
 import ./tow { Tow }
 import ./tubes { TubeList }
 
-const usual = Settings { tolerance: 2.0 }
-const long_tow = Tow { length: 200.0 }
-const short_tow = Tow { length: 11.0 }  // 1.5 s at speed
+pub const usual = Settings { tolerance: 2.0 }
+pub const long_tow = Tow { length: 200.0 }
+pub const short_tow = Tow { length: 11.0 }  // 1.5 s at speed
 
-fn simulate_survey(
+pub fn simulate_survey(
   list: TubeList,
   tow: Tow = long_tow,
   faults: Faults = Faults {},
@@ -24,12 +24,12 @@ fn simulate_survey(
 }
 
 // Pressures that are all far apart, so that a reading from the wrong hole can't pass.
-fn staircase(count: Size) -> List<F64> { List.filled_by(count, i => 150.0 * F64(i) - 1000.0) }
+pub fn staircase(count: Size) -> List<F64> { List.filled_by(count, i => 150.0 * F64(i) - 1000.0) }
 
 // Gives a word for each hole's outcome, and " / " between speeds. The word is "ok" for a pressure
 // that's within the tolerance, "WRONG" for any other, or else the reason that there's none. A "?"
 // follows it if a blockage is suspected. `truths` are the pressures at the first speed.
-fn describe(found: Survey, truths: [F64], tolerance: F64 = 2.0) -> Text {
+pub fn describe(found: Survey, truths: [F64], tolerance: F64 = 2.0) -> Text {
   sweeps = found.sweeps.map(sweep => {
     expect sweep.outcomes.size == truths.size
     scale = (sweep.speed / found.sweeps[0].speed).powi(2)
@@ -52,7 +52,7 @@ fn word_for(outcome: Outcome, truth: F64, tolerance: F64) -> Text {
   if outcome.suspects_blockage { "{word}?" } else { word }
 }
 
-fn is_all_ok(found: Survey, truths: [F64], tolerance: F64 = 2.0) -> Bool {
+pub fn is_all_ok(found: Survey, truths: [F64], tolerance: F64 = 2.0) -> Bool {
   describe(found, truths, tolerance).words().all(outcome => outcome == "ok")
 }
 
@@ -62,8 +62,8 @@ fn Survey.measurement(self, hole: Size) -> Measurement {
 }
 
 // The run that each hole was measured in, or else 0.
-fn Sweep.runs(self) -> List<Int> {
-  @outcomes.map(outcome => if outcome.finding is :measured(found) { found.run } else { 0 })
+pub fn runs_of(sweep: Sweep) -> List<Int> {
+  sweep.outcomes.map(outcome => if outcome.finding is :measured(found) { found.run } else { 0 })
 }
 
 test "holes that don't fit in a run are carried into the next, through the drift" {
@@ -81,35 +81,6 @@ test "a long run goes back to the zero port" {
   expect zeros.size >= 4
   for index in 1..zeros.size { expect zeros[index].time - zeros[index - 1].time < 20s }
   for index in 1..zeros.size - 1 { expect zeros[index].time - zeros[index - 1].time > 15s }
-}
-
-test "a slip at any step is caught, and no hole gets another's pressure" {
-  truths = staircase(6)
-  step = each(1..=32)
-  faults = each(Faults { missed_steps: [step] }, Faults { doubled_steps: [step] })
-  found = simulate_survey(clear_tubes(truths), short_tow, faults)
-  expect is_all_ok(found, truths)
-}
-
-test "a misplaced mark sends back even the holes that came before the slip" {
-  // Finding the mark takes 8 steps, so this is the last step of the first lap.
-  found = simulate_survey(clear_tubes(staircase(6)), faults: Faults { missed_steps: [16] })
-  expect found.tally.misplaced_marks == 1 and found.tally.discarded_visits == 6
-  expect is_all_ok(found, staircase(6))
-}
-
-test "a jammed valve keeps what was confirmed, and nothing since" {
-  truths = staircase(6)
-  lost = "valve_fault valve_fault valve_fault"
-  (jam_step, outcomes) = each(
-    (3, "{lost} {lost}"),
-    (14, "{lost} {lost}"),
-    (17, "ok ok ok {lost}"),  // on the mark
-    (23, "ok ok ok {lost}"),
-  )
-
-  found = simulate_survey(clear_tubes(truths, 0.15), short_tow, Faults { jam_step })
-  expect describe(found, truths) == outcomes
 }
 
 test "the last run leaves the other holes with a reason" {
@@ -165,40 +136,7 @@ test "quick tubes fill the end of a run that a slow one wouldn't fit in" {
   for hole in [0, 1] { list.tubes[hole].time_constant = 0.3 }
   found = simulate_survey(list, short_tow)
   expect is_all_ok(found, truths)
-  expect found.sweeps[0].runs() == [1, 2, 1, 1]
-}
-
-// A carriage that also jolts now and then in mid-run, and a sensor that shows `junk` whenever the
-// carriage accelerates.
-type Jolting { junk: i16 }
-
-fn is_jolting() -> Bool { Rig.motion() is :steady and Rig.now() % 1300ms < 30ms }
-
-Jolting is Rig {
-  forward now, wait, step, open, time_left, launch, return_carriage
-
-  fn motion(self) -> rig.Motion {
-    if is_jolting() { :accelerating } else { Rig.motion() }
-  }
-
-  fn sample(self) -> rig.Sample {
-    is_jolted = is_jolting()
-    sample = Rig.sample()
-    if not is_jolted and sample.motion is not :accelerating { return sample }
-    rig.Sample { counts: @junk, motion: :accelerating }
-  }
-}
-
-test "what the sensor shows while accelerating makes no difference" (junk: i16) {
-  truths = staircase(8)
-  list = clear_tubes(truths, 0.05)
-  surveys = [junk, 0].map(shown => {
-    with Rig = tank_with(list, short_tow) {
-      with Rig = (Jolting { junk: shown }) { survey(list.tubes, [2.0], usual) }
-    }
-  })
-
-  expect surveys[0] == surveys[1] and is_all_ok(surveys[0], truths)
+  expect runs_of(found.sweeps[0]) == [1, 2, 1, 1]
 }
 
 table Condition | percent: F64 | outcome: Str {
@@ -246,13 +184,6 @@ test "any hull is surveyed truly, through slips and drift" (
   for hole, outcome in describe(found, truths).words().list() {
     expect outcome == holes[hole].2.outcome or (lost_the_mark and outcome == "valve_fault")
   }
-}
-
-test "a valve that jumps the mark three times running has failed, but keeps what was confirmed" {
-  truths = [0.0, 0.0, 0.0]
-  faults = Faults { doubled_steps: [16, 24, 28, 32] }
-  found = simulate_survey(clear_tubes(truths, 0.05), Tow { length: 16.0 }, faults)
-  expect describe(found, truths) == "ok valve_fault valve_fault"
 }
 
 test "a pressure isn't printed if its zeros are too far apart to follow the drift" {
@@ -332,37 +263,6 @@ test "a second look that's redone after a slip starts from another pressure too"
   expect is_all_ok(found, truths)
 }
 
-// Spoils each lap that has an x in `laps`, by leaving the valve on the mark at its first step.
-// Finding the mark takes a whole turn, then as at the start.
-fn spoil_laps(laps: Str, holes: Size) -> Faults {
-  ports = rig.first_hole_port + holes
-  var steps = ports, missed_steps = List<Int>()
-  for lap in laps.chars {
-    if lap == 'x' {
-      steps += 1
-      missed_steps.push(steps)
-    }
-
-    steps += ports
-  }
-
-  Faults { missed_steps }
-}
-
-test "the fifth misplaced mark in a row ends the survey, and a good lap starts the count again" {
-  lost = "valve_fault valve_fault valve_fault"
-  (laps, outcomes) = each(
-    ("xxxx", "ok ok ok ok ok ok"),
-    ("xxxxx", "{lost} {lost}"),
-    ("xxxx.xxxx", "ok ok ok ok ok ok"),
-    ("xxxx.xxxxx", "ok ok ok {lost}"),
-  )
-
-  truths = staircase(6)
-  found = simulate_survey(clear_tubes(truths, 0.15), short_tow, spoil_laps(laps, 6))
-  expect describe(found, truths) == outcomes and found.tally.misplaced_marks == laps.count("x")
-}
-
 test "a hole isn't called over the range because the last one left the sensor past its limit" {
   // The first hole's level is found by looking ahead, and for some of these the very next sample
   // would have clipped.
@@ -378,39 +278,6 @@ test "a sealed tube is found although noise clips the pressure that the last hol
   list.truths[1].blocked_percent = 100.0
   found = simulate_survey(list)
   expect describe(found, truths) == "ok no_response?"
-}
-
-// A valve that misses its first step after the carriage starts to brake, in each of its first runs.
-type Sticking { runs_left: Int, will_stick: Bool = false }
-
-Sticking is Rig {
-  forward now, wait, open, sample, motion, time_left, return_carriage
-
-  fn launch(edit self, speed: Speed) {
-    @will_stick = @runs_left > 0
-    @runs_left -= 1
-    Rig.launch(speed)
-  }
-
-  fn step(edit self) -> Bool {
-    if not @will_stick or Rig.motion() is not :accelerating { return Rig.step() }
-    @will_stick = false
-    false
-  }
-}
-
-test "a valve that spoils every run ends the survey, though it works between them" {
-  // Each spoiled lap is followed by a good one that's too late to see anything, so there are never
-  // two misplaced marks in a row.
-  (runs_left, outcomes) = each((9, "run_too_short"), (10, "valve_fault"), (1000, "valve_fault"))
-  list = clear_tubes([700.0], 5.0)
-  found = with Rig = tank_with(list, short_tow) {
-    with Rig = (Sticking { runs_left }) {
-      survey(list.tubes, [2.0], Settings { ..usual, max_runs: 50 })
-    }
-  }
-
-  expect found.tally.runs == 10 and describe(found, [700.0]) == outcomes
 }
 
 test "a survey that keeps something from each run can take any number of them" {
@@ -441,7 +308,7 @@ test "a second look moves the sensor through the quickest and the slowest of cle
 }
 
 // Each power of ten in the range is as likely as any other.
-fn any_size(edit rng: random.Rng, low: F64, high: F64) -> F64 {
+pub fn any_size(edit rng: random.Rng, low: F64, high: F64) -> F64 {
   low * (high / low).pow(rng.float())
 }
 
@@ -588,7 +455,7 @@ test "a run with time for two visits to each slow tube measures all the others" 
   }
 }
 
-fn launched_speeds() -> List<F64> { Rig.launch.calls.map(call => F64(call.args.speed)) }
+pub fn launched_speeds() -> List<F64> { Rig.launch.calls.map(call => F64(call.args.speed)) }
 
 test "each speed has its own runs, though the last one had time to spare" {
   truths = [-1600.0, 1600.0, -800.0]  // far enough apart at any speed to need no second look
@@ -597,7 +464,7 @@ test "each speed has its own runs, though the last one had time to spare" {
   with Rig = tank_with(list, Tow { length: 200.0, speed: speeds[0] }, Faults { drift: 500.0 }) {
     found = survey(list.tubes, speeds, usual)
     expect describe(found, truths) == "ok ok ok / ok ok ok / ok ok ok"
-    expect found.sweeps.map(sweep => sweep.runs()) == [[1, 1, 1], [2, 2, 2], [3, 3, 3]]
+    expect found.sweeps.map(sweep => runs_of(sweep)) == [[1, 1, 1], [2, 2, 2], [3, 3, 3]]
     expect launched_speeds() == [2.0, 0.5, 3.0]
 
     // The valve finds its mark once, and then makes one lap at each speed.
@@ -685,7 +552,7 @@ test "no series misleads, and its first speed goes just as it would alone" (seed
   expect found.sweeps[0] == alone.sweeps[0]
   for index, outcomes in describe(found, truths, settings.tolerance).split_text(" / ").list() {
     expect not outcomes.contains("WRONG")
-    expect found.sweeps[index].runs().all(run => run == 0 or launched[run - 1] == speeds[index])
+    expect runs_of(found.sweeps[index]).all(run => run == 0 or launched[run - 1] == speeds[index])
     for hole, outcome in outcomes.words().list() {
       if list.truths[hole].blocked_percent == 0.0 { expect not outcome.ends_with("?") }
     }
