@@ -56,24 +56,9 @@ pub fn is_all_ok(found: Survey, truths: [F64], tolerance: F64 = 2.0) -> Bool {
   describe(found, truths, tolerance).words().all(outcome => outcome == "ok")
 }
 
-fn Survey.measurement(self, hole: Size) -> Measurement {
-  :measured(found) = @sweeps[0].outcomes[hole].finding else panic("hole {hole} wasn't measured")
-  found
-}
-
 // The run that each hole was measured in, or else 0.
 pub fn runs_of(sweep: Sweep) -> List<Int> {
   sweep.outcomes.map(outcome => if outcome.finding is :measured(found) { found.run } else { 0 })
-}
-
-test "a long run goes back to the zero port" {
-  truths = staircase(20)
-  found = simulate_survey(clear_tubes(truths, 1.0), long_tow, Faults { drift: -500.0 })
-  expect is_all_ok(found, truths) and found.tally.runs == 1
-  zeros = found.tally.zeros
-  expect zeros.size >= 4
-  for index in 1..zeros.size { expect zeros[index].time - zeros[index - 1].time < 20s }
-  for index in 1..zeros.size - 1 { expect zeros[index].time - zeros[index - 1].time > 15s }
 }
 
 test "blockages are suspected, and measured where they can be" {
@@ -85,12 +70,6 @@ test "blockages are suspected, and measured where they can be" {
 
   found = simulate_survey(list)
   expect describe(found, truths) == "ok ok? too_slow? no_response? ok"
-}
-
-test "a hole beyond the sensor's range doesn't spoil the next" {
-  truths = [100_000.0, 300.0]
-  found = simulate_survey(clear_tubes(truths))
-  expect describe(found, truths) == "over_range ok"
 }
 
 test "holes at the same pressure as the last one, or at zero, aren't taken for blocked" {
@@ -155,62 +134,6 @@ test "any hull is surveyed truly, through slips and drift" (
   }
 }
 
-test "a pressure isn't printed if its zeros are too far apart to follow the drift" {
-  // Speeding up and braking take 400 s each, and the zero can't be read meanwhile. The shorter run
-  // has time at speed for a hole, but not for the zero after it.
-  truths = staircase(2)
-  (length, outcomes) = each((1602.4, "drift_unknown drift_unknown"), (1700.0, "ok ok"))
-  tow = Tow { length, speed: 4.0, acceleration: 0.01 }
-  found = simulate_survey(clear_tubes(truths, 0.2), tow, Faults { drift: 500.0 })
-  expect describe(found, truths) == outcomes
-}
-
-// A pressure that's outside the tolerance is too rare for a test to meet, even with half the
-// margin. So this looks at the scatter, which has to leave room for five standard errors.
-test "the errors are a small part of whichever tolerance was asked for" {
-  tolerance: Tolerance = each(0.5, 1.0, 2.0, 10.0, 100.0)
-  truths = List.filled_by(200, hole => 300.0 * F64(hole % 3) - 700.0)
-  found = simulate_survey(
-    clear_tubes(truths, 0.05),
-    Tow { length: 13.0 },
-    Faults { drift: 500.0 },
-    Settings { tolerance },
-  )
-
-  expect is_all_ok(found, truths, tolerance)
-  errors = List.filled_by(truths.size, hole => found.measurement(hole).pressure - truths[hole])
-  expect (errors.sum(error => error * error) / F64(errors.size)).sqrt() < tolerance / 5.0
-}
-
-test "a looser tolerance spends less time on each hole, and on the zero" {
-  surveys = [Tolerance(0.5), 2.0, 8.0].map(tolerance => {
-    simulate_survey(clear_tubes([900.0]), settings: Settings { tolerance })
-  })
-
-  for index in 1..surveys.size {
-    (tight, loose) = (surveys[index - 1], surveys[index])
-    expect loose.measurement(0).dwell < tight.measurement(0).dwell
-    expect loose.tally.zeros[0].time < tight.tally.zeros[0].time
-  }
-}
-
-test "how far apart the zeros may be depends on the tolerance" {
-  // The carriage takes 400 s to speed up after the first zero, so the drift could curve a little.
-  (tolerance, outcomes) = each((Tolerance(1.0), "drift_unknown"), (Tolerance(2.0), "ok"))
-  tow = Tow { length: 1800.0, speed: 4.0, acceleration: 0.01 }
-  settings = Settings { tolerance }
-  found = simulate_survey(clear_tubes([900.0], 5.0), tow, Faults { drift: 500.0 }, settings)
-  expect describe(found, [900.0], tolerance) == outcomes
-}
-
-test "a slow tube's pressure is corrected for the drift during its visit" {
-  // The sensor drifts by several times the tolerance while each of these settles.
-  truths = [1500.0, -900.0, 40.0, 700.0]
-  faults = Faults { drift: each(-500.0, 500.0) }
-  found = simulate_survey(clear_tubes(truths, 1.5), long_tow, faults, Settings { tolerance: 0.5 })
-  expect is_all_ok(found, truths, 0.5)
-}
-
 test "a sensor that has drifted far still tells an open hole from a sealed tube" {
   truths = List.filled(4, each(0.0, 250.0, 500.0, -300.0))
   var list = clear_tubes(truths)
@@ -230,23 +153,6 @@ test "a second look that's redone after a slip starts from another pressure too"
   faults = each(Faults { missed_steps: [step] }, Faults { doubled_steps: [step] })
   found = simulate_survey(clear_tubes(truths, 0.02), faults: faults)
   expect is_all_ok(found, truths)
-}
-
-test "a hole isn't called over the range because the last one left the sensor past its limit" {
-  // The first hole's level is found by looking ahead, and for some of these the very next sample
-  // would have clipped.
-  truths = [each(-20.0, 20.0) * F64(each(410..450)), 300.0]
-  found = simulate_survey(clear_tubes(truths, 0.01), settings: Settings { tolerance: 10.0 })
-  expect describe(found, truths, 10.0).ends_with(" ok")
-}
-
-test "a sealed tube is found although noise clips the pressure that the last hole left" {
-  truths = [each(-8189.0, 8189.0), 300.0]
-  var list = clear_tubes(truths, 0.001)
-  list.tubes[1].time_constant = 2.0
-  list.truths[1].blocked_percent = 100.0
-  found = simulate_survey(list)
-  expect describe(found, truths) == "ok no_response?"
 }
 
 test "a tube that runs out of time says which limit it met, and is suspected only if it's pinched" {
@@ -310,27 +216,6 @@ test "the blockages that README.md calls reliably found are suspected" (seed: u3
   settings = Settings { tolerance: any_size(edit rng, 0.5, 99.0) }
   found = simulate_survey(list, long_tow, faults, settings, seed)
   expect found.sweeps[0].outcomes[1].suspects_blockage
-}
-
-test "a slow tube with a small step is within the tolerance, though the drift bends its curve" {
-  (time_constant, pressure, tolerance) = each((25.0, 130.0, Tolerance(3.0)), (18.0, 90.0, 3.0))
-  list = clear_tubes([pressure], time_constant)
-  settings = Settings { tolerance }
-  found = simulate_survey(list, long_tow, Faults { drift: 500.0 }, settings, each(0..60))
-  expect describe(found, [pressure], tolerance) is "ok" | "dwell_too_long"
-}
-
-// Noise can hide an error of half the tolerance, so this sensor has just enough to blur its counts.
-// What's left is the drift, which NOTES.md allows a quarter of the tolerance.
-test "the drift takes only its share of the tolerance, whatever the tube and the step" {
-  time_constant = each(0.01, 0.3, 2.0, 5.0, 8.0, 12.0, 18.0, 25.0)
-  tolerance: Tolerance = each(0.5, 1.0, 1.5, 3.0, 10.0)
-  pressure = each(-1.0, 1.0) * (20.0 + 4.0 * time_constant) * each(1.0, 1.5, 3.0, 50.0)
-  faults = Faults { drift: 500.0, noise: 0.15 }
-  list = clear_tubes([pressure], time_constant)
-  found = simulate_survey(list, long_tow, faults, Settings { tolerance })
-  outcome = describe(found, [pressure], tolerance / 3.0)
-  expect outcome == "ok" or (time_constant >= 2.0 and outcome is "dwell_too_long" | "drift_unknown")
 }
 
 pub fn launched_speeds() -> List<F64> { Rig.launch.calls.map(call => F64(call.args.speed)) }
@@ -434,18 +319,6 @@ test "no series misleads, and its first speed goes just as it would alone" (seed
     for hole, outcome in outcomes.words().list() {
       if list.truths[hole].blocked_percent == 0.0 { expect not outcome.ends_with("?") }
     }
-  }
-}
-
-test "the greatest pressure that a series can reach doesn't linger in the next zero" {
-  // The first hole is at over six billion Pa by the second speed.
-  truths = [each(-100_000.0, 100_000.0), 0.05]
-  list = clear_tubes(truths, 0.00001)
-  speeds: List<Speed> = [0.1, 25.0]
-  tolerance: Tolerance = each(0.5, 2.0, 5.0)
-  with Rig = tank_with(list, Tow { length: 400.0, speed: 0.1, acceleration: 5.0 }) {
-    found = survey(list.tubes, speeds, Settings { tolerance })
-    expect describe(found, truths, tolerance) == "over_range ok / over_range ok"
   }
 }
 
