@@ -1,3 +1,5 @@
+// The helpers for tests of whole surveys, and the tests that try every rule at once on drawn hulls.
+// scan_tests/ has a file for each rule.
 import random
 import ./helpers { clear_tubes, tank_with }
 import ./simulator { Faults }
@@ -61,6 +63,13 @@ pub fn runs_of(sweep: Sweep) -> List<Int> {
   sweep.outcomes.map(outcome => if outcome.finding is :measured(found) { found.run } else { 0 })
 }
 
+pub fn launched_speeds() -> List<F64> { Rig.launch.calls.map(call => F64(call.args.speed)) }
+
+// Each power of ten in the range is as likely as any other.
+pub fn any_size(edit rng: random.Rng, low: F64, high: F64) -> F64 {
+  low * (high / low).pow(rng.float())
+}
+
 table Condition | percent: F64 | outcome: Str {
   clear         | 0.0          | "ok"
   pinched       | 58.0         | "ok?"
@@ -108,11 +117,6 @@ test "any hull is surveyed truly, through slips and drift" (
   }
 }
 
-// Each power of ten in the range is as likely as any other.
-pub fn any_size(edit rng: random.Rng, low: F64, high: F64) -> F64 {
-  low * (high / low).pow(rng.float())
-}
-
 test "no survey misleads, at any tolerance and with tubes of any size" (seed: u32) {
   var rng = random.new(seed), truths = List<F64>()
   for _ in 0..6 {
@@ -135,82 +139,6 @@ test "no survey misleads, at any tolerance and with tubes of any size" (seed: u3
     expect not outcome.starts_with("WRONG")
     if percent == 0.0 { expect outcome == "ok" }
     if percent == 100.0 { expect outcome == "no_response?" }
-  }
-}
-
-pub fn launched_speeds() -> List<F64> { Rig.launch.calls.map(call => F64(call.args.speed)) }
-
-test "each speed has its own runs, though the last one had time to spare" {
-  truths = [-1600.0, 1600.0, -800.0]  // far enough apart at any speed to need no second look
-  list = clear_tubes(truths)
-  speeds: List<Speed> = [2.0, 0.5, 3.0]
-  with Rig = tank_with(list, Tow { length: 200.0, speed: speeds[0] }, Faults { drift: 500.0 }) {
-    found = survey(list.tubes, speeds, usual)
-    expect describe(found, truths) == "ok ok ok / ok ok ok / ok ok ok"
-    expect found.sweeps.map(sweep => runs_of(sweep)) == [[1, 1, 1], [2, 2, 2], [3, 3, 3]]
-    expect launched_speeds() == [2.0, 0.5, 3.0]
-
-    // The valve finds its mark once, and then makes one lap at each speed.
-    expect Rig.step.calls.size == 4 * 5
-
-    // The sensor goes on warming up, through the runs and the twenty minutes between them.
-    expect found.tally.zeros.last() is some(zero) and zero.level > 350.0
-  }
-}
-
-test "a hopeless tube is never visited again, and any other is tried afresh" {
-  truths = [900.0, -700.0, 9000.0, 400.0, -300.0]
-  var list = clear_tubes(truths)
-  for (hole, percent) in [(0, 100.0), (1, 80.0), (3, 55.0)] {
-    list.truths[hole].blocked_percent = percent
-  }
-
-  speeds: List<Speed> = [2.0, 1.0]
-  with Rig = tank_with(list, Tow { length: 200.0, speed: speeds[0] }) {
-    found = survey(list.tubes, speeds, usual)
-    expect describe(found, truths)
-      == "no_response? too_slow? over_range ok? ok / no_response? too_slow? ok ok? ok"
-
-    // The first speed opens the sensor ten times. The second needs two zeros and three holes.
-    expect Rig.open.calls.size == 10 + 5
-  }
-}
-
-test "a speed with nothing to visit takes no run" {
-  var list = clear_tubes([700.0])
-  list.truths[0].blocked_percent = 100.0
-  speeds: List<Speed> = [2.0, 1.0, 3.0]
-  with Rig = tank_with(list, Tow { length: 60.0, speed: speeds[0] }) {
-    found = survey(list.tubes, speeds, Settings { ..usual, max_runs: each(1, 5) })
-    expect describe(found, [700.0]) == "no_response? / no_response? / no_response?"
-    expect launched_speeds() == [2.0] and Rig.return_carriage never called
-  }
-}
-
-test "whatever stops a series is the reason for all that's still waiting" {
-  truths = [700.0, -300.0]
-  var list = clear_tubes(truths)
-  list.truths[1].blocked_percent = 100.0
-  (ok, no_runs, failed) =
-    ("ok no_response?", "out_of_runs no_response?", "valve_fault no_response?")
-
-  // Finding the mark takes 4 steps, the first speed 8, and each of the others 4.
-  (max_runs, faults, outcomes) = each(
-    (1, Faults {}, [ok, no_runs, no_runs]),
-    (2, Faults {}, [ok, ok, no_runs]),
-    (3, Faults {}, [ok, ok, ok]),
-    (1, Faults { jam_step: 13 }, [ok, no_runs, no_runs]),
-    (2, Faults { jam_step: 15 }, [ok, failed, failed]),
-    (3, Faults { jam_step: 17 }, [ok, ok, failed]),
-
-    // This valve would work again by the third speed.
-    (3, Faults { missed_steps: [13, 18, 23, 28, 33] }, [ok, failed, failed]),
-  )
-
-  speeds: List<Speed> = [2.0, 1.0, 3.0]
-  with Rig = tank_with(list, Tow { length: 60.0, speed: speeds[0] }, faults) {
-    found = survey(list.tubes, speeds, Settings { ..usual, max_runs })
-    expect describe(found, truths) == outcomes.join(" / ")
   }
 }
 
@@ -238,117 +166,6 @@ test "no series misleads, and its first speed goes just as it would alone" (seed
     expect runs_of(found.sweeps[index]).all(run => run == 0 or launched[run - 1] == speeds[index])
     for hole, outcome in outcomes.words().list() {
       if list.truths[hole].blocked_percent == 0.0 { expect not outcome.ends_with("?") }
-    }
-  }
-}
-
-test "a hole is skipped only above its top speed, in whatever order the speeds come" {
-  truths = [-1600.0, 1600.0, -800.0]
-  var list = clear_tubes(truths)
-  list.tubes[0].top_speed = 2.49
-  list.tubes[1].top_speed = 2.5
-  speeds: List<Speed> = [3.0, 2.0, 2.5]
-  with Rig = tank_with(list, Tow { length: 100.0, speed: speeds[0] }) {
-    found = survey(list.tubes, speeds, usual)
-    expect describe(found, truths) == "skipped skipped ok / ok ok ok / skipped ok ok"
-
-    // Every turn has all five ports. The sensor is opened for six zeros and six holes.
-    expect Rig.step.calls.size == 4 * 5 and Rig.open.calls.size == 6 + 6
-  }
-}
-
-test "a speed at which every hole is skipped takes no run" {
-  var list = clear_tubes([700.0])
-  list.tubes[0].top_speed = 2.5
-  speeds: List<Speed> = [3.0, 2.0, 3.5, 2.5, 4.0]
-  with Rig = tank_with(list, Tow { length: 60.0, speed: speeds[0] }) {
-    found = survey(list.tubes, speeds, Settings { ..usual, max_runs: each(2, 5) })
-    expect describe(found, [700.0]) == "skipped / ok / skipped / ok / skipped"
-    expect launched_speeds() == [2.0, 2.5] and Rig.return_carriage.calls.size == 1
-  }
-}
-
-test "a hole is skipped though the survey has already stopped" {
-  var list = clear_tubes([700.0])
-  list.tubes[0].top_speed = 2.5
-  (max_runs, faults, outcomes) = each(
-    (1, Faults {}, "ok / out_of_runs / skipped / out_of_runs"),
-    (9, Faults { jam_step: 8 }, "ok / valve_fault / skipped / valve_fault"),
-    (9, Faults { jam_step: 2 }, "valve_fault / valve_fault / skipped / valve_fault"),
-  )
-
-  speeds: List<Speed> = [2.0, 1.0, 3.0, 2.5]
-  with Rig = tank_with(list, Tow { length: 60.0, speed: speeds[0] }, faults) {
-    found = survey(list.tubes, speeds, Settings { ..usual, max_runs })
-    expect describe(found, [700.0]) == outcomes
-  }
-}
-
-test "a hopeless tube keeps its reason above its top speed, and isn't tried again below it" {
-  (percent, outcome) = each((100.0, "no_response?"), (80.0, "too_slow?"))
-  var list = clear_tubes([1500.0])
-  list.tubes[0].top_speed = 2.5
-  list.truths[0].blocked_percent = percent
-  speeds: List<Speed> = [3.0, 2.0, 3.5, 1.0]
-  with Rig = tank_with(list, Tow { length: 200.0, speed: speeds[0] }) {
-    found = survey(list.tubes, speeds, usual)
-    expect describe(found, [1500.0]) == "skipped / {outcome} / {outcome} / {outcome}"
-    expect launched_speeds() == [2.0]
-  }
-}
-
-// Follows a valve that doesn't slip, and panics if it stands at a hole while the carriage is on a
-// run that's too fast for that hole.
-type Lookout { tubes: List<Tube>, port: Int = 0, run_speed: F64 = 0.0 }
-
-fn Lookout.check_stop(self) {
-  tube = @tubes.get(@port - rig.first_hole_port) else return
-  if Rig.motion() is not :at_rest and tube.top_speed is some(top) and @run_speed > top {
-    panic("the valve stopped at {tube.hole} in a run at {@run_speed} m/s")
-  }
-}
-
-Lookout is Rig {
-  forward now, open, motion, time_left, return_carriage
-
-  fn step(edit self) -> Bool {
-    @port = (@port + 1) % (rig.first_hole_port + @tubes.size)
-    Rig.step()
-  }
-
-  fn launch(edit self, speed: Speed) {
-    @run_speed = speed
-    Rig.launch(speed)
-  }
-
-  fn wait(self, time: Duration) {
-    @check_stop()
-    Rig.wait(time)
-  }
-
-  fn sample(self) -> rig.Sample {
-    @check_stop()
-    Rig.sample()
-  }
-}
-
-test "no run stops at a hole that it's too fast for, and the rest are measured" (seed: u32) {
-  var rng = random.new(seed), speeds: List<Speed> = [1.5, 2.0, 2.5, 3.0]
-  rng.shuffle(edit speeds)
-
-  // Neighbors often need a second look, and the fastest speed often needs several runs.
-  truths = List.filled_by(1 + rng.below(8), _ => 500.0 * F64(rng.below(3) - 1))
-  var list = clear_tubes(truths, 0.05)
-  for edit tube in list.tubes { tube.top_speed = Speed(1.0 + 0.25 * F64(rng.below(12))) }
-  length = 20.0 + any_size(edit rng, 0.1, 40.0)
-  found = with Rig = tank_with(list, Tow { length, speed: speeds[0] }, Faults { drift: 500.0 }) {
-    with Rig = (Lookout { tubes: list.tubes }) { survey(list.tubes, speeds, usual) }
-  }
-
-  for index, outcomes in describe(found, truths).split_text(" / ").list() {
-    for hole, outcome in outcomes.words().list() {
-      is_allowed = list.tubes[hole].top_speed is some(top) and speeds[index] <= top
-      expect outcome == if is_allowed { "ok" } else { "skipped" }
     }
   }
 }
