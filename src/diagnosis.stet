@@ -1,6 +1,6 @@
 // Decides what a whole series says about each tube.
 import ./ledger { Outcome }
-import ./scan { Sweep }
+import ./results { Sweep }
 
 // Returns the outcome that speaks for each tube: the first that suspects it, or else the first
 // that measured its hole, or else the first of all.

@@ -6,8 +6,9 @@ import ./coefficient { Density }
 import ./new_file { NewFile }
 import ./plot_file
 import ./report
+import ./results { Survey }
 import ./rig { Rig }
-import ./scan { Survey }
+import ./scan
 import ./series_report
 import ./settling { Tolerance }
 import ./simulator { Faults, Tank }

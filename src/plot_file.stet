@@ -4,7 +4,7 @@ import ./coefficient { Density }
 import ./diagnosis
 import ./ledger { Outcome }
 import ./report
-import ./scan { Sweep }
+import ./results { Sweep }
 import ./tow { Speed }
 import ./tubes { Tube }
 

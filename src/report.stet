@@ -1,7 +1,7 @@
 // Lays out a finished survey of one speed for a person to read.
 import unicode
 import ./ledger { Measurement, Outcome }
-import ./scan { Sweep, Tally }
+import ./results { Sweep, Tally }
 import ./settling
 import ./tubes { Tube }
 

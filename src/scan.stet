@@ -3,6 +3,7 @@
 // in the ledger only then, so a misplaced mark leaves those holes waiting for another lap.
 import ./ledger { Entry, Ledger, Measurement, Outcome, Reason, is_skipped, looks_left }
 import ./plan
+import ./results { Survey, Sweep, Tally }
 import ./rig { Rig }
 import ./sensor { Visit, Zero }
 import ./settling { Curve, Tolerance }
@@ -24,31 +25,6 @@ const max_wasted_runs = 10
 const max_laps_in_run = rig.max_run_time / rig.step_time
 
 pub data Settings { tolerance: Tolerance, max_runs: Int? = none }
-
-pub data Tally {
-  runs: Size = 0,
-  zeros: List<Zero> = [],
-  misplaced_marks: Size = 0,
-  discarded_visits: Size = 0,
-}
-
-// What was found at one speed. The outcomes are in the order of the tubes.
-pub data Sweep { speed: Speed, outcomes: List<Outcome> }
-
-// The sweeps are in the order that they were towed.
-pub data Survey { sweeps: List<Sweep>, tally: Tally }
-
-pub fn Sweep.measured_count(self) -> Size {
-  @outcomes.count(outcome => outcome.finding is :measured(_))
-}
-
-pub fn Survey.measured_count(self) -> Int { @sweeps.sum(sweep => sweep.measured_count()) }
-
-pub fn Survey.is_all_measured_or_skipped(self) -> Bool {
-  @sweeps.all(sweep => {
-    sweep.outcomes.all(outcome => outcome.finding is :measured(_) | :missed(:skipped))
-  })
-}
 
 type Scanner {
   tubes: List<Tube>,
@@ -90,17 +66,18 @@ spec fn carries_only_given_up(ledger: Ledger) -> Bool {
   }
 }
 
-spec fn Sweep.follows(self, earlier: Sweep) -> Bool {
-  @outcomes.size == earlier.outcomes.size and every hole in 0..@outcomes.size {
-    not has_given_up(earlier.outcomes[hole]) or identical(@outcomes[hole], earlier.outcomes[hole])
+spec fn follows(sweep: Sweep, earlier: Sweep) -> Bool {
+  sweep.outcomes.size == earlier.outcomes.size and every hole in 0..sweep.outcomes.size {
+    not has_given_up(earlier.outcomes[hole])
+      or identical(sweep.outcomes[hole], earlier.outcomes[hole])
   }
 }
 
-// The holes that this sweep gave up on are done, and all the others are waiting.
-spec fn Sweep.leaves(self, ledger: Ledger) -> Bool {
-  @outcomes.size == ledger.entries.size and every hole in 0..@outcomes.size {
-    if has_given_up(@outcomes[hole]) {
-      ledger.entries[hole] is :done(outcome) and identical(outcome, @outcomes[hole])
+// The holes that the sweep gave up on are done, and all the others are waiting.
+spec fn leaves(sweep: Sweep, ledger: Ledger) -> Bool {
+  sweep.outcomes.size == ledger.entries.size and every hole in 0..sweep.outcomes.size {
+    if has_given_up(sweep.outcomes[hole]) {
+      ledger.entries[hole] is :done(outcome) and identical(outcome, sweep.outcomes[hole])
     } else {
       ledger.entries[hole] is :waiting
     }
@@ -108,8 +85,8 @@ spec fn Sweep.leaves(self, ledger: Ledger) -> Bool {
 }
 
 // A hole that the survey never got to has the reason that it stopped.
-spec fn Sweep.blames_only(self, stopped_by: Reason?) -> Bool {
-  every outcome in @outcomes {
+spec fn blames_only(sweep: Sweep, stopped_by: Reason?) -> Bool {
+  every outcome in sweep.outcomes {
     if outcome.finding is :missed(reason) and reason is :out_of_runs | :valve_fault {
       stopped_by == reason
     }
@@ -117,10 +94,10 @@ spec fn Sweep.blames_only(self, stopped_by: Reason?) -> Bool {
 }
 
 // Apart from the tubes that were given up, it skipped just the holes that it was too fast for.
-spec fn Sweep.heeds_top_speeds(self, tubes: [Tube]) -> Bool {
-  @outcomes.size == tubes.size and every hole in 0..tubes.size {
-    has_given_up(@outcomes[hole])
-      or (@outcomes[hole].finding is :missed(:skipped)) != tubes[hole].allows(@speed)
+spec fn heeds_top_speeds(sweep: Sweep, tubes: [Tube]) -> Bool {
+  sweep.outcomes.size == tubes.size and every hole in 0..tubes.size {
+    has_given_up(sweep.outcomes[hole])
+      or (sweep.outcomes[hole].finding is :missed(:skipped)) != tubes[hole].allows(sweep.speed)
   }
 }
 
@@ -147,11 +124,11 @@ pub fn survey(tubes: [Tube], speeds: [Speed], settings: Settings) -> Survey {
 
   // A tube that didn't respond or was far too slow keeps that outcome from each speed to the next.
   claim every index in 1..result.sweeps.size {
-    result.sweeps[index].follows(result.sweeps[index - 1])
+    follows(result.sweeps[index], result.sweeps[index - 1])
   }
 
   // A hole is skipped above its top speed, whatever has stopped the survey, and at no other speed.
-  claim every sweep in result.sweeps { sweep.heeds_top_speeds(tubes) }
+  claim every sweep in result.sweeps { heeds_top_speeds(sweep, tubes) }
   claim before Scanner.sweep(sweeper, _) { identical(sweeper.tubes[..], tubes) }
 
   // A hole costs two runs at most at each speed, and a misplaced mark one. However the valve
@@ -198,14 +175,14 @@ pub fn survey(tubes: [Tube], speeds: [Speed], settings: Settings) -> Survey {
     invariant sweeps.size == index and were_swept_here(sweeps)
     invariant every done in 0..index { identical(sweeps[done].speed, speeds[done]) }
     invariant every sweep in sweeps { sweep.outcomes.size == tubes.size }
-    invariant every sweep in sweeps { sweep.heeds_top_speeds(tubes) }
+    invariant every sweep in sweeps { heeds_top_speeds(sweep, tubes) }
     invariant scanner.tally.runs == Rig.launch.calls.size
     invariant scanner.tally.misplaced_marks == failed_laps()
     invariant scanner.tally.runs <= 2 * tubes.size * index + scanner.tally.misplaced_marks
     invariant scanner.tally.runs <= 20 * tubes.size * index
     invariant scanner.ledger.has_no_measurement() and carries_only_given_up(scanner.ledger)
-    invariant index == 0 or sweeps[index - 1].leaves(scanner.ledger)
-    invariant every later in 1..index { sweeps[later].follows(sweeps[later - 1]) }
+    invariant index == 0 or leaves(sweeps[index - 1], scanner.ledger)
+    invariant every later in 1..index { follows(sweeps[later], sweeps[later - 1]) }
     invariant scanner.stopped_by is none | some(:out_of_runs | :valve_fault)
     invariant scanner.stopped_by is not none or scanner.wasted_runs == 0
     invariant if scanner.stopped_by is none {
@@ -214,7 +191,7 @@ pub fn survey(tubes: [Tube], speeds: [Speed], settings: Settings) -> Survey {
       scanner.may_stop(scanner.stopped_by)
     }
 
-    invariant every sweep in sweeps { sweep.blames_only(scanner.stopped_by) }
+    invariant every sweep in sweeps { blames_only(sweep, scanner.stopped_by) }
 
     sweeps.push(scanner.sweep(speed))
   }
@@ -266,7 +243,7 @@ fn Scanner.sweep(edit self, speed: Speed) -> Sweep {
     if (old @ledger).entries[hole] is :done(outcome) { identical(result.outcomes[hole], outcome) }
   }
 
-  claim result.leaves(@ledger)
+  claim leaves(result, @ledger)
 
   // The valve never stops at a hole that these runs are too fast for.
   claim before Scanner.stop_at(_, hole) {
@@ -276,10 +253,10 @@ fn Scanner.sweep(edit self, speed: Speed) -> Sweep {
   // A hole that was skipped at the last speed isn't skipped at this one for that reason.
   proved require carries_only_given_up(@ledger)
   claim carries_only_given_up(@ledger)
-  claim result.heeds_top_speeds(@tubes) and identical(@tubes, old @tubes)
+  claim heeds_top_speeds(result, @tubes) and identical(@tubes, old @tubes)
 
   claim @stopped_by is none | some(:out_of_runs | :valve_fault)
-  claim result.outcomes.size == @tubes.size and result.blames_only(@stopped_by)
+  claim result.outcomes.size == @tubes.size and blames_only(result, @stopped_by)
   claim @has_counted_runs(old self)
   claim identical(@settings, old @settings)
   claim @stopped_by is not none or @wasted_runs == 0

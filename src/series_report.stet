@@ -4,7 +4,7 @@ import ./coefficient { Density }
 import ./diagnosis
 import ./ledger { Reason }
 import ./report
-import ./scan { Survey, Sweep }
+import ./results { Survey, Sweep }
 import ./settling { Tolerance }
 import ./tubes { Tube }
 

@@ -1,6 +1,6 @@
 import ./helpers { measured, missed, tubes_named }
 import ./ledger { Outcome }
-import ./scan { Tally }
+import ./results { Tally }
 
 test "the report has every hole at every speed, and then what the designer should know" {
   sweeps: List<Sweep> = [

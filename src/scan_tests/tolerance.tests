@@ -1,7 +1,8 @@
 // A pressure is within the tolerance though the sensor drifts, or else it's withheld.
 import ../helpers { clear_tubes }
 import ../ledger { Measurement }
-import ../scan { Settings, Survey, describe, is_all_ok, long_tow, simulate_survey, staircase }
+import ../results { Survey }
+import ../scan { Settings, describe, is_all_ok, long_tow, simulate_survey, staircase }
 import ../settling { Tolerance }
 import ../simulator { Faults }
 import ../tow { Tow }
