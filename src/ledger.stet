@@ -42,6 +42,11 @@ pub spec fn is_skipped(entry: Entry) -> Bool {
   entry is :done(outcome) and outcome.finding is :missed(:skipped)
 }
 
+// These two reasons are only for holes that the survey never got to.
+pub spec fn is_from_a_visit(entry: Entry) -> Bool {
+  not (entry is :done(outcome) and outcome.finding is :missed(:out_of_runs | :valve_fault))
+}
+
 pub type Ledger { pub readonly entries: List<Entry> }
 
 pub spec fn Ledger.work_left(self) -> Int {

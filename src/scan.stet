@@ -1,11 +1,12 @@
 // Runs the survey, a speed and a lap at a time. A lap is one turn of the valve: it leaves the zero
 // port, stops at some holes, and comes round to the mark and the zero port again. What it saw goes
 // in the ledger only then, so a misplaced mark leaves those holes waiting for another lap.
-import ./ledger { Entry, Ledger, Measurement, Outcome, Reason, is_skipped, looks_left }
+import ./judgment { Stop }
+import ./ledger { Ledger, Outcome, Reason, is_from_a_visit, looks_left }
 import ./plan
 import ./results { Survey, Sweep, Tally }
 import ./rig { Rig }
-import ./sensor { Visit, Zero }
+import ./sensor { Zero }
 import ./settling { Curve, Tolerance }
 import ./tow { Speed }
 import ./tubes { Tube }
@@ -42,11 +43,6 @@ type Scanner {
   claim @is_within_max_runs()
   claim @ledger.entries.size == @tubes.size
   claim every entry in @ledger.entries { is_from_a_visit(entry) }
-
-// These two reasons are only for holes that the survey never got to.
-spec fn is_from_a_visit(entry: Entry) -> Bool {
-  not (entry is :done(outcome) and outcome.finding is :missed(:out_of_runs | :valve_fault))
-}
 
 spec fn failed_laps() -> Int { Scanner.take_lap.calls.count(call => call.result is none) }
 
@@ -109,8 +105,6 @@ spec fn Scanner.is_within_max_runs(self) -> Bool {
     true
   }
 }
-
-data Stop { hole: Size, visit: Visit, had_whole_run: Bool, is_second_look: Bool }
 
 pub fn survey(tubes: [Tube], speeds: [Speed], settings: Settings) -> Survey {
   require speeds.size > 0
@@ -386,14 +380,14 @@ spec fn Scanner.has_counted_launches(self, earlier: Scanner) -> Bool {
 }
 
 // The call that's being described made this stop, at the hole that it names.
-spec fn Stop.was_made_here(self) -> Bool {
-  any Scanner.stop_at(_, hole) returned made { hole == @hole and identical(made, self) }
+spec fn was_made_here(stop: Stop) -> Bool {
+  any Scanner.stop_at(_, hole) returned made { hole == stop.hole and identical(made, stop) }
 }
 
-// Its hole isn't done, and it knows whether the hole has had a first look.
-spec fn Stop.suits(self, ledger: Ledger) -> Bool {
-  @hole < ledger.entries.size
-    and looks_left(ledger.entries[@hole]) == if @is_second_look { 1 } else { 2 }
+// The stop's hole isn't done, and it knows whether the hole has had a first look.
+spec fn suits(stop: Stop, ledger: Ledger) -> Bool {
+  stop.hole < ledger.entries.size
+    and looks_left(ledger.entries[stop.hole]) == if stop.is_second_look { 1 } else { 2 }
 }
 
 fn Scanner.take_lap(edit self) {
@@ -419,7 +413,7 @@ fn Scanner.take_lap(edit self) {
       and identical(kept, entry)
   }
 
-  claim before Stop.entry(stop, _, _, _, _) { stop.was_made_here() }
+  claim before Stop.entry(stop, _, _, _, _) { was_made_here(stop) }
 
   // A lap starts a run only if none is under way. If it does, and its mark is good, it gets
   // somewhere.
@@ -447,7 +441,7 @@ fn Scanner.take_lap(edit self) {
     invariant @ledger.entries.size == @tubes.size
     invariant @ledger.keeps_all_of(old @ledger)
     invariant every entry in @ledger.entries { is_from_a_visit(entry) }
-    invariant every later in index..stops.size { stops[later].suits(@ledger) }
+    invariant every later in index..stops.size { suits(stops[later], @ledger) }
     invariant @ledger.work_left() <= (old @ledger).work_left()
     invariant if index > 0 and stops[0].had_whole_run {
       @ledger.work_left() < (old @ledger).work_left()
@@ -483,7 +477,7 @@ fn Scanner.visit_holes(edit self, edit turn: Turn, opening: Zero) -> List<Stop> 
 
   // It stops only at holes that aren't done, and at none of them twice.
   claim if succeeds {
-    every stop in result { stop.was_made_here() and stop.suits(@ledger) }
+    every stop in result { was_made_here(stop) and suits(stop, @ledger) }
   }
 
   claim if succeeds {
@@ -506,8 +500,8 @@ fn Scanner.visit_holes(edit self, edit turn: Turn, opening: Zero) -> List<Stop> 
     invariant @has_counted_launches(old self)
       and @wasted_runs == old @wasted_runs + Rig.launch.calls.size
     invariant hole < @ledger.entries.size and @ledger.entries[hole] is not :done(_)
-    invariant every stop in stops { stop.was_made_here() }
-    invariant every stop in stops { stop.hole < hole and stop.suits(@ledger) }
+    invariant every stop in stops { was_made_here(stop) }
+    invariant every stop in stops { stop.hole < hole and suits(stop, @ledger) }
     invariant every later in 0..stops.size {
       every earlier in 0..later { stops[earlier].hole < stops[later].hole }
     }
@@ -588,67 +582,4 @@ fn Scanner.launch(edit self) {
   @tally.runs += 1
   @wasted_runs += 1
   sensor.wait_while_accelerating()
-}
-
-// Returns none if the hole has to be carried over.
-fn Stop.entry(self, opening: Zero, closing: Zero, run: Size, tolerance: Tolerance) -> Entry? {
-  claim if @visit.ending is :interrupted and not @had_whole_run { result is none }
-  claim if @had_whole_run { result is not none }
-  claim if result is some(entry) { not is_skipped(entry) }
-  claim if result is some(:done(outcome)) and outcome.finding is :missed(reason) {
-    @had_whole_run or reason is not :run_too_short | :drift_unknown
-  }
-
-  claim if result is some(entry) {
-    is_from_a_visit(entry) and looks_left(entry) < if @is_second_look { 1 } else { 2 }
-  }
-
-  claim if result is some(:done(outcome)) and outcome.finding is :measured(_) {
-    @visit.ending is :decided(:settled(_)) and sensor.drift_at returned some(_)
-  }
-
-  // A tube that looked slow is suspected, whether or not its hole was measured. The only other
-  // suspects are those that were given up as blocked.
-  claim if result is some(:done(outcome)) {
-    outcome.suspects_blockage
-      == (@visit.looks_slow or outcome.finding is :missed(:no_response | :too_slow))
-  }
-
-  // An open tube can look still once, so it takes two such visits to call a tube sealed.
-  claim if result is some(:still_at(_)) { @visit.ending is :decided(:still(_)) }
-  claim if result is some(:done(outcome)) and outcome.finding is :missed(:no_response) {
-    @is_second_look and @visit.ending is :decided(:still(_))
-  }
-
-  match @visit.ending {
-    :decided(:settled(curve)) => {
-      found = curve.reading(sensor.drift_rate(opening, closing))
-      drift = sensor.drift_at(@visit.start + found.drift_delay, opening, closing, tolerance)
-        else return @failed_for(:drift_unknown)
-      measurement = Measurement {
-        pressure: found.level - drift,
-        time_constant: found.time_constant,
-        dwell: @visit.dwell,
-        run,
-      }
-
-      :done(Outcome { finding: :measured(measurement), suspects_blockage: @visit.looks_slow })
-    }
-    :decided(:still(_)) if @is_second_look => missed(:no_response, true)
-    :decided(:still(level)) => :still_at(level - opening.level)
-    :decided(:too_slow) => missed(:too_slow, true)
-    :decided(:over_range) => missed(:over_range, @visit.looks_slow)
-    :decided(:began_at_limit) => @failed_for(:over_range)
-    :out_of_time => missed(:dwell_too_long, @visit.looks_slow)
-    :interrupted => @failed_for(:run_too_short)
-  }
-}
-
-// A hole whose visit was spoiled is given up only if no other run could go better.
-fn Stop.failed_for(self, reason: Reason) -> Entry? {
-  if @had_whole_run { missed(reason, @visit.looks_slow) } else { none }
-}
-
-fn missed(reason: Reason, suspects_blockage: Bool) -> Entry {
-  :done(Outcome { finding: :missed(reason), suspects_blockage })
 }
