@@ -15,6 +15,12 @@ pub table Reason | explanation: Str {
   skipped        | "above its top speed"
 }
 
+// Why a survey stopped early, and the reason that this gives each hole that was still waiting.
+pub table Halt | reason: Reason {
+  out_of_runs  | :out_of_runs
+  valve_fault  | :valve_fault
+}
+
 pub data Measurement { pressure: F64, time_constant: F64, dwell: Duration, run: Size }
 
 pub type Finding = measured(Measurement) | missed(Reason)
@@ -133,20 +139,20 @@ pub fn Ledger.start_again(edit self) {
 }
 
 // Returns each hole's outcome. `stopped_by` is why the survey stopped early, if it did.
-pub fn Ledger.outcomes(self, stopped_by: Reason?) -> List<Outcome> {
+pub fn Ledger.outcomes(self, stopped_by: Halt?) -> List<Outcome> {
   require stopped_by is not none or @is_complete()
   claim result.size == @entries.size
   claim every hole in 0..@entries.size {
     if @entries[hole] is :done(outcome) {
       identical(result[hole], outcome)
     } else {
-      result[hole].finding is :missed(reason) and reason == stopped_by
+      result[hole].finding is :missed(reason) and reason == stopped_by?.reason
     }
   }
 
   @entries.map(entry => {
     if entry is :done(outcome) { return outcome }
-    Outcome { finding: :missed(stopped_by else panic("the ledger is complete")) }
+    Outcome { finding: :missed(stopped_by?.reason else panic("the ledger is complete")) }
   })
 }
 

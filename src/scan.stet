@@ -2,7 +2,7 @@
 // port, stops at some holes, and comes round to the mark and the zero port again. What it saw goes
 // in the ledger only then, so a misplaced mark leaves those holes waiting for another lap.
 import ./judgment { Stop }
-import ./ledger { Ledger, Outcome, Reason, is_from_a_visit, looks_left }
+import ./ledger { Halt, Ledger, Outcome, is_from_a_visit, looks_left }
 import ./plan
 import ./results { Survey, Sweep, Tally }
 import ./rig { Rig }
@@ -37,8 +37,8 @@ type Scanner {
   fresh_zero: Zero? = none,  // one that has just closed a lap, and can open the next
   first_to_try: Size = 0,    // just past the last hole that began a lap of this run in vain
   unconfirmed_visits: Size = 0,
-  wasted_runs: Size = 0,       // how many have begun since an entry was last recorded
-  stopped_by: Reason? = none,  // why there will be no more runs, at any speed
+  wasted_runs: Size = 0,     // how many have begun since an entry was last recorded
+  stopped_by: Halt? = none,  // why there will be no more runs, at any speed
 }
   claim @is_within_max_runs()
   claim @ledger.entries.size == @tubes.size
@@ -81,10 +81,10 @@ spec fn leaves(sweep: Sweep, ledger: Ledger) -> Bool {
 }
 
 // A hole that the survey never got to has the reason that it stopped.
-spec fn blames_only(sweep: Sweep, stopped_by: Reason?) -> Bool {
+spec fn blames_only(sweep: Sweep, stopped_by: Halt?) -> Bool {
   every outcome in sweep.outcomes {
     if outcome.finding is :missed(reason) and reason is :out_of_runs | :valve_fault {
-      stopped_by == reason
+      stopped_by?.reason == reason
     }
   }
 }
@@ -177,7 +177,6 @@ pub fn survey(tubes: [Tube], speeds: [Speed], settings: Settings) -> Survey {
     invariant scanner.ledger.has_no_measurement() and carries_only_given_up(scanner.ledger)
     invariant index == 0 or leaves(sweeps[index - 1], scanner.ledger)
     invariant every later in 1..index { follows(sweeps[later], sweeps[later - 1]) }
-    invariant scanner.stopped_by is none | some(:out_of_runs | :valve_fault)
     invariant scanner.stopped_by is not none or scanner.wasted_runs == 0
     invariant if scanner.stopped_by is none {
       last Rig.step returned true
@@ -207,19 +206,17 @@ spec fn Scanner.has_counted_runs(self, earlier: Scanner) -> Bool {
     and Rig.launch.calls.size <= max_wasted_runs * earlier.ledger.work_left()
 }
 
-spec fn Scanner.may_stop(self, reason: Reason?) -> Bool {
-  match reason {
+spec fn Scanner.may_stop(self, halt: Halt?) -> Bool {
+  match halt {
     none => true
     some(:out_of_runs) => @settings.max_runs is some(limit) and @tally.runs >= limit
     some(:valve_fault) => @tally.misplaced_marks >= 5 or valve.find_mark returned false
-    else => false
   }
 }
 
 // Finds each hole's outcome at this speed, and leaves the ledger ready for the next.
 fn Scanner.sweep(edit self, speed: Speed) -> Sweep {
   proved require @stopped_by is not none or @wasted_runs == 0
-  proved require @stopped_by is none | some(:out_of_runs | :valve_fault)
 
   // What's measured comes from runs that this call launched, at this speed.
   proved require @ledger.has_no_measurement()
@@ -249,7 +246,6 @@ fn Scanner.sweep(edit self, speed: Speed) -> Sweep {
   claim carries_only_given_up(@ledger)
   claim heeds_top_speeds(result, @tubes) and identical(@tubes, old @tubes)
 
-  claim @stopped_by is none | some(:out_of_runs | :valve_fault)
   claim result.outcomes.size == @tubes.size and blames_only(result, @stopped_by)
   claim @has_counted_runs(old self)
   claim identical(@settings, old @settings)
@@ -269,11 +265,10 @@ fn Scanner.sweep(edit self, speed: Speed) -> Sweep {
 
 // Visits the holes that are waiting, in runs of their own. Returns why it stopped with some still
 // waiting, if it did.
-fn Scanner.tow_at(edit self, speed: Speed) -> Reason? {
+fn Scanner.tow_at(edit self, speed: Speed) -> Halt? {
   proved require @wasted_runs == 0
   claim @has_counted_runs(old self)
   claim @may_stop(result)
-  claim result is none | some(:out_of_runs | :valve_fault)
   claim @ledger.keeps_all_of(old @ledger)
   claim identical(@settings, old @settings)
   claim if result is none {
@@ -285,7 +280,7 @@ fn Scanner.tow_at(edit self, speed: Speed) -> Reason? {
   if @ledger.is_complete() { return none }
   if @is_launched {
     sensor.wait_until_at_rest()
-    if @prepare_next_run() is some(reason) { return reason }
+    if @prepare_next_run() is some(halt) { return halt }
   }
 
   @speed = speed
@@ -293,13 +288,12 @@ fn Scanner.tow_at(edit self, speed: Speed) -> Reason? {
 }
 
 // Brings the carriage back from the end of a run, or returns why there won't be another.
-fn Scanner.prepare_next_run(edit self) -> Reason? {
+fn Scanner.prepare_next_run(edit self) -> Halt? {
   claim identical(@ledger, old @ledger) and @wasted_runs == old @wasted_runs
   claim match result {
     none => not @is_launched and @wasted_runs < max_wasted_runs
     some(:out_of_runs) => @settings.max_runs is some(limit) and @tally.runs >= limit
     some(:valve_fault) => @wasted_runs >= max_wasted_runs
-    else => false
   }
 
   if @settings.max_runs is some(limit) and @tally.runs >= limit { return :out_of_runs }
@@ -312,12 +306,11 @@ fn Scanner.prepare_next_run(edit self) -> Reason? {
 }
 
 // The valve has to be at the mark.
-fn Scanner.take_laps(edit self) -> Reason? {
+fn Scanner.take_laps(edit self) -> Halt? {
   proved require not @is_launched and @wasted_runs == 0
   claim terminates
   claim @has_counted_runs(old self)
   claim @may_stop(result)
-  claim result is none | some(:out_of_runs | :valve_fault)
   claim @ledger.keeps_all_of(old @ledger)
   claim identical(@settings, old @settings)
   claim if result is none {
@@ -351,7 +344,7 @@ fn Scanner.take_laps(edit self) -> Reason? {
     invariant @wasted_runs == 0 or @ledger.work_left() > 0
 
     if @is_launched and Rig.motion() is :at_rest {
-      if @prepare_next_run() is some(reason) { return reason }
+      if @prepare_next_run() is some(halt) { return halt }
       laps_in_run = 0
     }
 
