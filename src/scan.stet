@@ -257,16 +257,17 @@ fn Scanner.sweep(edit self, speed: Speed) -> Sweep {
   }
 
   @ledger.skip_holes(@tubes, speed)
-  if @stopped_by is none { @stopped_by = @tow_at(speed) }
+  if @stopped_by is none { @stopped_by = @make_runs(speed) }
   outcomes = @ledger.outcomes(@stopped_by)
   @ledger.start_again()
   Sweep { speed, outcomes }
 }
 
 // Visits the holes that are waiting, in runs of their own. Returns why it stopped with some still
-// waiting, if it did.
-fn Scanner.tow_at(edit self, speed: Speed) -> Halt? {
+// waiting, if it did. The valve has to be at the mark.
+fn Scanner.make_runs(edit self, speed: Speed) -> Halt? {
   proved require @wasted_runs == 0
+  claim terminates
   claim @has_counted_runs(old self)
   claim @may_stop(result)
   claim @ledger.keeps_all_of(old @ledger)
@@ -284,41 +285,6 @@ fn Scanner.tow_at(edit self, speed: Speed) -> Halt? {
   }
 
   @speed = speed
-  @take_laps()
-}
-
-// Brings the carriage back from the end of a run, or returns why there won't be another.
-fn Scanner.prepare_next_run(edit self) -> Halt? {
-  claim identical(@ledger, old @ledger) and @wasted_runs == old @wasted_runs
-  claim match result {
-    none => not @is_launched and @wasted_runs < max_wasted_runs
-    some(:out_of_runs) => @settings.max_runs is some(limit) and @tally.runs >= limit
-    some(:valve_fault) => @wasted_runs >= max_wasted_runs
-  }
-
-  if @settings.max_runs is some(limit) and @tally.runs >= limit { return :out_of_runs }
-  if @wasted_runs >= max_wasted_runs { return :valve_fault }
-  Rig.return_carriage()
-  @is_launched = false
-  @fresh_zero = none
-  @first_to_try = 0
-  none
-}
-
-// The valve has to be at the mark.
-fn Scanner.take_laps(edit self) -> Halt? {
-  proved require not @is_launched and @wasted_runs == 0
-  claim terminates
-  claim @has_counted_runs(old self)
-  claim @may_stop(result)
-  claim @ledger.keeps_all_of(old @ledger)
-  claim identical(@settings, old @settings)
-  claim if result is none {
-    @ledger.entries.all(entry => entry is :done(_)) and @wasted_runs == 0
-  }
-
-  claim if result is none { valve.is_at_mark_if_it_moved() }
-
   var bad_laps = 0, laps_in_run = 0
   while not @ledger.is_complete() {
     // Each lap keeps something, or starts a run, or follows the end of one, or uses up some of one.
@@ -361,6 +327,24 @@ fn Scanner.take_laps(edit self) -> Halt? {
     bad_laps = 0
   }
 
+  none
+}
+
+// Brings the carriage back from the end of a run, or returns why there won't be another.
+fn Scanner.prepare_next_run(edit self) -> Halt? {
+  claim identical(@ledger, old @ledger) and @wasted_runs == old @wasted_runs
+  claim match result {
+    none => not @is_launched and @wasted_runs < max_wasted_runs
+    some(:out_of_runs) => @settings.max_runs is some(limit) and @tally.runs >= limit
+    some(:valve_fault) => @wasted_runs >= max_wasted_runs
+  }
+
+  if @settings.max_runs is some(limit) and @tally.runs >= limit { return :out_of_runs }
+  if @wasted_runs >= max_wasted_runs { return :valve_fault }
+  Rig.return_carriage()
+  @is_launched = false
+  @fresh_zero = none
+  @first_to_try = 0
   none
 }
 
