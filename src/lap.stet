@@ -104,7 +104,9 @@ fn Scanner.visit_holes(edit self, edit turn: Turn, opening: Zero) -> List<Stop> 
 
   var hole = plan.first_hole(@ledger.entries, @tubes, @first_to_try, Rig.time_left())
     else panic("a lap has a hole to visit")
-  if not plan.can_learn(@ledger.entries[hole], 0.0) {
+
+  // The sensor was last filled from the zero port, which may be too near for a second look.
+  if not plan.can_learn(@ledger.entries[hole], rig.zero_pressure) {
     turn.advance_to(rig.reference_port)
     sensor.vent()
   }
@@ -149,7 +151,9 @@ fn Scanner.visit_holes(edit self, edit turn: Turn, opening: Zero) -> List<Stop> 
 fn Scanner.can_keep_waiting(self, first: Stop, turn: Turn, opening: Zero) -> Bool {
   if not first.had_whole_run { return true }
   :decided(:settled(curve)) = first.visit.ending else return true
-  time = first.visit.start + curve.reading(0.0).drift_delay
+
+  // The drift's rate isn't known until the closing zero, so this estimate leaves it out.
+  time = first.visit.start + curve.reading(drift_rate: 0.0).drift_delay
 
   // Braking takes as long as speeding up did.
   braking = first.visit.start - opening.time

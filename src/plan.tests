@@ -27,5 +27,5 @@ test "a lap skips holes that are done, and still ones that it would find still a
 
 test "either the zero or the reference port has enough contrast" (level: i16) {
   entry = Entry.still_at(F64(level))
-  expect can_learn(entry, 0.0) or can_learn(entry, rig.reference_pressure)
+  expect can_learn(entry, rig.zero_pressure) or can_learn(entry, rig.reference_pressure)
 }

@@ -11,6 +11,7 @@ pub const step_time = 20ms
 pub const sample_time = 2ms
 pub const vent_time = 100ms  // for the sensor to reach the zero or reference port's pressure
 pub const max_run_time = 6h  // from launch to rest, for the longest and slowest run
+pub const zero_pressure = 0.0  // Pa
 pub const reference_pressure = 500.0  // Pa
 pub const pascals_per_count = 0.25
 pub const sensor_noise = 1.0             // Pa, the standard deviation of one sample

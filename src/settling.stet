@@ -110,7 +110,7 @@ fn Curve.judge(edit self) -> Verdict? {
     return if may_give_up { :still(last_bin) } else { none }
   }
 
-  found = @fit(0.0)
+  found = @fit(drift_rate: 0.0)
   @looks_slow = @is_surely_slower(found, suspect_slowness)
   if @has_seen_the_bend(found) and found.level_error * level_errors_per_tolerance <= @tolerance {
     return :settled(self)

@@ -52,7 +52,7 @@ pub fn Tank.new(list: TubeList, tow: Tow, faults: Faults, seed: Int) -> Tank {
   require tow.is_long_enough()
 
   var rng = random.new(seed)
-  var ports: List<Port> = [vent(0.0), vent(rig.reference_pressure)]
+  var ports: List<Port> = [vent(rig.zero_pressure), vent(rig.reference_pressure)]
   for index, truth in list.truths {
     // No tube is quite its nominal size. Resistance goes as one over the open area squared.
     clear_time_constant = list.tubes[index].time_constant * (0.8 + 0.45 * rng.float())
