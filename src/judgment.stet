@@ -25,7 +25,7 @@ pub fn Stop.entry(self, opening: Zero, closing: Zero, run: Size, tolerance: Tole
   }
 
   // A tube that looked slow is suspected, whether or not its hole was measured. The only other
-  // suspects are those that were given up as blocked.
+  // suspects are the hopeless tubes.
   claim if result is some(:done(outcome)) {
     outcome.suspects_blockage
       == (@visit.looks_slow or outcome.finding is :missed(:no_response | :too_slow))
@@ -61,7 +61,7 @@ pub fn Stop.entry(self, opening: Zero, closing: Zero, run: Size, tolerance: Tole
   }
 }
 
-// A hole whose visit was spoiled is given up only if no other run could go better.
+// A spoiled visit is its hole's last at this speed only if no other run could go better.
 fn Stop.failed_for(self, reason: Reason) -> Entry? {
   if @had_whole_run { missed(reason, @visit.looks_slow) } else { none }
 }

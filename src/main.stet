@@ -50,14 +50,14 @@ fn read_tubes(file: cli.FileOrDash) -> tubes.TubeList {
   tubes.parse(bytes.utf8() else fail tubes.BadFile { message: "the file isn't UTF-8" })
 }
 
-fn Options.tow_at(self, speed: Speed) -> Tow {
+fn Options.run_at(self, speed: Speed) -> Tow {
   Tow { length: @run_length, speed, acceleration: @acceleration }
 }
 
 // The speeds in the order to tow them, if the run is long enough for each.
 fn Options.towing_speeds(self) -> List<Speed> {
   claim if succeeds {
-    every speed in result { @tow_at(speed).is_long_enough() }
+    every speed in result { @run_at(speed).is_long_enough() }
   }
 
   series: List<Speed> = match @speeds {
@@ -66,7 +66,7 @@ fn Options.towing_speeds(self) -> List<Speed> {
   }
 
   for speed in series {
-    run = @tow_at(speed)
+    run = @run_at(speed)
     if run.is_long_enough() { continue }
     which: Text = if @speeds is none { "" } else { " for {speed} m/s" }
     reason: Text = if run.steady_time() > 0s {
@@ -156,7 +156,7 @@ fn main() -> u8 {
 
   settings = scan.Settings { tolerance: options.tolerance, max_runs: options.max_runs }
   survey = with Rig =
-      Tank.new(list, options.tow_at(series[0]), options.faults(), options.sim_seed) {
+      Tank.new(list, options.run_at(series[0]), options.faults(), options.sim_seed) {
     scan.survey(list.tubes, series, settings)
   }
 

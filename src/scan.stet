@@ -100,7 +100,7 @@ pub fn survey(tubes: [Tube], speeds: [Speed], settings: Settings) -> Survey {
     invariant scanner.tally.misplaced_marks == failed_laps()
     invariant scanner.tally.runs <= 2 * tubes.size * index + scanner.tally.misplaced_marks
     invariant scanner.tally.runs <= 20 * tubes.size * index
-    invariant scanner.ledger.has_no_measurement() and carries_only_given_up(scanner.ledger)
+    invariant scanner.ledger.has_no_measurement() and carries_only_hopeless(scanner.ledger)
     invariant index == 0 or leaves(sweeps[index - 1], scanner.ledger)
     invariant every later in 1..index { follows(sweeps[later], sweeps[later - 1]) }
     invariant scanner.stopped_by is not none or scanner.wasted_runs == 0
@@ -153,8 +153,8 @@ fn Scanner.sweep(edit self, speed: Speed) -> Sweep {
   }
 
   // A hole that was skipped at the last speed isn't skipped at this one for that reason.
-  proved require carries_only_given_up(@ledger)
-  claim carries_only_given_up(@ledger)
+  proved require carries_only_hopeless(@ledger)
+  claim carries_only_hopeless(@ledger)
   claim heeds_top_speeds(result, @tubes) and identical(@tubes, old @tubes)
 
   claim result.outcomes.size == @tubes.size and blames_only(result, @stopped_by)
@@ -182,27 +182,28 @@ spec fn were_swept_here(sweeps: [Sweep]) -> Bool {
   }
 }
 
-spec fn has_given_up(outcome: Outcome) -> Bool {
+// This states the rule apart from `Outcome.is_hopeless`, so that the claims can check that method.
+spec fn is_hopeless(outcome: Outcome) -> Bool {
   outcome.finding is :missed(:no_response | :too_slow)
 }
 
-spec fn carries_only_given_up(ledger: Ledger) -> Bool {
+spec fn carries_only_hopeless(ledger: Ledger) -> Bool {
   every entry in ledger.entries {
-    if entry is :done(outcome) { has_given_up(outcome) }
+    if entry is :done(outcome) { is_hopeless(outcome) }
   }
 }
 
 spec fn follows(sweep: Sweep, earlier: Sweep) -> Bool {
   sweep.outcomes.size == earlier.outcomes.size and every hole in 0..sweep.outcomes.size {
-    not has_given_up(earlier.outcomes[hole])
+    not is_hopeless(earlier.outcomes[hole])
       or identical(sweep.outcomes[hole], earlier.outcomes[hole])
   }
 }
 
-// The holes that the sweep gave up on are done, and all the others are waiting.
+// The holes whose tubes the sweep found hopeless are done, and all the others are waiting.
 spec fn leaves(sweep: Sweep, ledger: Ledger) -> Bool {
   sweep.outcomes.size == ledger.entries.size and every hole in 0..sweep.outcomes.size {
-    if has_given_up(sweep.outcomes[hole]) {
+    if is_hopeless(sweep.outcomes[hole]) {
       ledger.entries[hole] is :done(outcome) and identical(outcome, sweep.outcomes[hole])
     } else {
       ledger.entries[hole] is :waiting
@@ -219,10 +220,10 @@ spec fn blames_only(sweep: Sweep, stopped_by: Halt?) -> Bool {
   }
 }
 
-// Apart from the tubes that were given up, it skipped just the holes that it was too fast for.
+// Apart from the hopeless tubes, the sweep skipped just the holes that it was too fast for.
 spec fn heeds_top_speeds(sweep: Sweep, tubes: [Tube]) -> Bool {
   sweep.outcomes.size == tubes.size and every hole in 0..tubes.size {
-    has_given_up(sweep.outcomes[hole])
+    is_hopeless(sweep.outcomes[hole])
       or (sweep.outcomes[hole].finding is :missed(:skipped)) != tubes[hole].allows(sweep.speed)
   }
 }

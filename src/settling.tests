@@ -107,12 +107,12 @@ test "noise just after a small step isn't taken for a lag in a tube that has non
 }
 
 test "a tube is suspected from twice as slow as it should be, and given up from ten times" {
-  (slowness, looks_slow, is_given_up) =
+  (slowness, looks_slow, is_hopeless) =
     each((1.98, false, false), (2.2, true, false), (9.9, true, false), (11.0, true, true))
   trial = Trial { to: 2000.0, time_constant: 0.02 * slowness, expected_time_constant: 0.02 }
   for seed in 0..50 {
     ending = trial.run(seed)
-    expect ending.looks_slow == looks_slow and (ending.verdict is :too_slow) == is_given_up
+    expect ending.looks_slow == looks_slow and (ending.verdict is :too_slow) == is_hopeless
   }
 }
 
