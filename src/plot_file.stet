@@ -3,10 +3,10 @@ import csv
 import ./coefficient { Density }
 import ./diagnosis
 import ./ledger { Outcome }
-import ./report
 import ./results { Sweep }
 import ./tow { Speed }
 import ./tubes { Tube }
+import ./wording
 
 const header: List<Text> = [
   "hole", "speed_m_s", "pressure_pa", "cp", "lag_s", "dwell_s", "run", "blockage", "reason",
@@ -37,10 +37,10 @@ fn row(tube: Tube, speed: Speed, outcome: Outcome, density: Density, blockage: S
     :measured(found) => [
       tube.hole,
       "{speed}",
-      report.pascals(found.pressure),
+      wording.pascals(found.pressure),
       coefficient.text(found.pressure, speed, density),
-      report.lag(found),
-      report.dwell(found),
+      wording.lag(found),
+      wording.dwell(found),
       "{found.run}",
       blockage,
       "",

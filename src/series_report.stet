@@ -3,10 +3,10 @@ import unicode
 import ./coefficient { Density }
 import ./diagnosis
 import ./ledger { Reason }
-import ./report
 import ./results { Survey, Sweep }
 import ./settling { Tolerance }
 import ./tubes { Tube }
+import ./wording
 
 pub fn text(tubes: [Tube], survey: Survey, density: Density, tolerance: Tolerance) -> Text {
   require survey.sweeps.size > 0 and survey.sweeps.all(sweep => sweep.outcomes.size == tubes.size)
@@ -16,7 +16,7 @@ pub fn text(tubes: [Tube], survey: Survey, density: Density, tolerance: Toleranc
     + "{coefficients(tubes, survey.sweeps, density)}\n"
     + summary(tubes, survey)
     + tolerances(survey.sweeps, density, tolerance)
-    + report.slips(survey.tally)
+    + wording.slips(survey.tally)
     + not_measured(tubes, survey.sweeps)
     + blockages(tubes, survey.sweeps)
 }
@@ -99,5 +99,5 @@ fn blockages(tubes: [Tube], sweeps: [Sweep]) -> Text {
       and every sweep in sweeps { not sweep.outcomes[hole].suspects_blockage }
   }
 
-  report.blockages(tubes, diagnosis.telling_outcomes(sweeps, tubes.size))
+  wording.blockages(tubes, diagnosis.telling_outcomes(sweeps, tubes.size))
 }
