@@ -1,6 +1,14 @@
-// Decides what a whole series says about each tube.
+// Decides whether each tube is suspected of a blockage, not checked or clear.
 import ./ledger { Outcome }
 import ./results { Sweep }
+
+pub type Diagnosis = suspected | not_checked | clear
+
+// What an outcome says of its tube. For a series, pass the tube's telling outcome.
+pub fn diagnose(outcome: Outcome) -> Diagnosis {
+  if outcome.suspects_blockage { return :suspected }
+  if outcome.finding is :measured(_) { :clear } else { :not_checked }
+}
 
 // Returns the outcome that speaks for each tube: the first that suspects it, or else the first
 // that measured its hole, or else the first of all.
@@ -23,7 +31,7 @@ pub fn telling_outcomes(sweeps: [Sweep], holes: Size) -> List<Outcome> {
 }
 
 fn telling_sweep(sweeps: [Sweep], hole: Size) -> Size {
-  sweeps.find_where(sweep => sweep.outcomes[hole].suspects_blockage)
-    else sweeps.find_where(sweep => sweep.outcomes[hole].finding is :measured(_))
+  sweeps.find_where(sweep => diagnose(sweep.outcomes[hole]) is :suspected)
+    else sweeps.find_where(sweep => diagnose(sweep.outcomes[hole]) is :clear)
     else 0
 }

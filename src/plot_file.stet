@@ -1,7 +1,7 @@
 // Lays out a finished survey as CSV, for a plotting program to read.
 import csv
 import ./coefficient { Density }
-import ./diagnosis
+import ./diagnosis { Diagnosis, diagnose }
 import ./ledger { Outcome }
 import ./results { Sweep }
 import ./tow { Speed }
@@ -15,21 +15,23 @@ const header: List<Text> = [
 pub fn text(tubes: [Tube], sweeps: [Sweep], density: Density) -> Text {
   require sweeps.size > 0 and sweeps.all(sweep => sweep.outcomes.size == tubes.size)
 
-  verdicts = diagnosis.telling_outcomes(sweeps, tubes.size).map(outcome => verdict(outcome))
+  telling = diagnosis.telling_outcomes(sweeps, tubes.size)
+  blockages = telling.map(outcome => blockage_cell(diagnose(outcome)))
   var writer = csv.Writer.for_programs(',', line_ending: :lf)
   writer.write_row(header)
   for sweep in sweeps {
     for hole, outcome in sweep.outcomes {
-      writer.write_row(row(tubes[hole], sweep.speed, outcome, density, verdicts[hole]))
+      writer.write_row(row(tubes[hole], sweep.speed, outcome, density, blockages[hole]))
     }
   }
 
   writer.take_text()
 }
 
-fn verdict(telling: Outcome) -> Text {
-  if telling.suspects_blockage { return "suspected" }
-  if telling.finding is :measured(_) { "" } else { "not checked" }
+table blockage_cell(verdict: Diagnosis) -> Str {
+  :suspected   => "suspected"
+  :not_checked => "not checked"
+  :clear       => ""
 }
 
 fn row(tube: Tube, speed: Speed, outcome: Outcome, density: Density, blockage: Str) -> List<Text> {

@@ -1,4 +1,5 @@
 // The numbers and lines that the two reports and the CSV file share, so that they agree.
+import ./diagnosis { diagnose }
 import ./ledger { Measurement, Outcome }
 import ./results { Tally }
 import ./settling
@@ -37,7 +38,7 @@ fn suspects(tubes: [Tube], outcomes: [Outcome]) -> Text {
 
   var lines = ""
   for hole, outcome in outcomes {
-    if not outcome.suspects_blockage { continue }
+    if diagnose(outcome) is not :suspected { continue }
     expected = tubes[hole].time_constant
     evidence: Text = match outcome.finding {
       :measured(found) =>
@@ -59,9 +60,7 @@ fn not_checked(tubes: [Tube], outcomes: [Outcome]) -> Text {
 
   var names = List<Str>()
   for hole, outcome in outcomes {
-    if outcome.finding is :missed(_) and not outcome.suspects_blockage {
-      names.push(tubes[hole].hole)
-    }
+    if diagnose(outcome) is :not_checked { names.push(tubes[hole].hole) }
   }
 
   if names.is_empty() { "" } else { "Not checked for blockages: {names.join(", ")}\n" }
