@@ -13,10 +13,8 @@ import ./series_report
 import ./settling { Tolerance }
 import ./simulator { Faults, Tank }
 import ./speeds { BadSpeed }
-import ./tow { Acceleration, Meters, Speed, Tow }
+import ./tow { Acceleration, Meters, Speed, Tow, usual_acceleration, usual_speed }
 import ./tubes { Tube }
-
-const usual_speed: Speed = 2.0
 
 type Count = Int where it >= 1, "must be at least 1"
 type Drift = F64 where -500.0 <= it <= 500.0, "must be from -500 to 500"
@@ -31,7 +29,7 @@ data Options {
   speed: Speed?,  // the towing speed, in m/s (2 by default)
   speeds: Text?,  // tow at each of these speeds, such as 1,1.5,2, and print pressure coefficients
   density: Density = 1000.0,  // the water's density for the coefficients, in kg/m^3
-  acceleration: Acceleration = 0.5,  // how hard it speeds up and brakes, in m/s^2
+  acceleration: Acceleration = usual_acceleration,  // how hard it speeds up and brakes, in m/s^2
   tolerance: Tolerance = 2.0,  // how far off a pressure may be, in Pa
   max_runs: Count?,  // stop after this many runs
   csv: cli.File?,  // also write the results to this CSV file, which has to be new

@@ -3,6 +3,7 @@
 import csv
 import server/scenarios { CommandResult, read_file, run_command }
 import ./helpers { header }
+import ./tow { speed_range }
 
 pub const three_tubes: Str = "hole,length_m,bore_mm\nbow,3,0.8\nmid,4,0.8\nstern,6,0.8\n"
 
@@ -122,5 +123,15 @@ test "the help describes the top speed" with scenarios {
   with_tool(() => {
     help = run_command("--help").stdout.words().list().join(" ")
     expect help.contains("max_speed_m_s is a hole's top speed, from 0.1 to 25 m/s")
+  })
+}
+
+// A comment or a `where` can't name a constant, so these are written out.
+test "the help and --speed's refusal agree with the constants in tow.stet" with scenarios {
+  with_tool(() => {
+    help = run_command("--help").stdout.words().list().join(" ")
+    expect help.contains("in m/s ({usual_speed} by default)") and help.contains(speed_range)
+    refused = run_command("tubes.csv --run-length 30 --speed 0")
+    expect refused.stderr.contains("--speed: must be {speed_range}")
   })
 }

@@ -1,5 +1,5 @@
 // Reads a series of speeds, such as 1,1.5,2.
-import ./tow { Speed }
+import ./tow { Speed, speed_range }
 
 pub data BadSpeed { message: Text }
 
@@ -17,7 +17,7 @@ pub fn parse(text: Str) -> List<Speed> {
 fn parse_one(text: Str) -> Speed {
   if text.is_empty() { fail BadSpeed { message: "a speed is empty" } }
   number = text.to_float() else fail BadSpeed { message: "\"{text}\" isn't a number" }
-  Speed.of(number) else fail BadSpeed { message: "{number} m/s isn't from 0.1 to 25" }
+  Speed.of(number) else fail BadSpeed { message: "{number} m/s isn't {speed_range}" }
 }
 
 test "speeds keep their order" {

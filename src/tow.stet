@@ -5,10 +5,20 @@ import big
 pub const min_steady_time = 30ms
 
 pub type Meters = F64 where 1.0 <= it <= 2000.0, "must be from 1 to 2000"
-pub type Speed = F64 where 0.1 <= it <= 25.0, "must be from 0.1 to 25"
 pub type Acceleration = F64 where 0.01 <= it <= 10.0, "must be from 0.01 to 10"
 
-pub data Tow { length: Meters, speed: Speed = 2.0, acceleration: Acceleration = 0.5 }
+// The message of a `where` has to be written out, so it can't use `speed_range` as others do.
+pub type Speed = F64 where 0.1 <= it <= 25.0, "must be from 0.1 to 25"
+pub const speed_range: Str = "from 0.1 to 25"
+
+pub const usual_speed: Speed = 2.0
+pub const usual_acceleration: Acceleration = 0.5
+
+pub data Tow {
+  length: Meters,
+  speed: Speed = usual_speed,
+  acceleration: Acceleration = usual_acceleration,
+}
 
 // The distance that speeding up and braking take between them.
 pub fn Tow.ramp_length(self) -> F64 { @speed * @speed / @acceleration }

@@ -2,7 +2,7 @@
 import csv
 import math { pi }
 import unicode
-import ./tow { Speed }
+import ./tow { Speed, speed_range }
 
 // The scanner is given only this, and never the hidden truth about the tube.
 pub data Tube {
@@ -110,7 +110,7 @@ fn Row.problem(self) -> Text? {
   if not (0.01 <= @length_m <= 100.0) { return "length_m must be from 0.01 to 100" }
   if not (0.1 <= @bore_mm <= 10.0) { return "bore_mm must be from 0.1 to 10" }
   if @max_speed_m_s is some(speed) and Speed.of(speed) is none {
-    return "max_speed_m_s must be from 0.1 to 25"
+    return "max_speed_m_s must be {speed_range}"
   }
 
   if @sim_pressure_pa is some(pressure) and not (pressure.abs() <= 100_000.0) {
