@@ -12,7 +12,7 @@ import ./scan
 import ./series_report
 import ./settling { Tolerance }
 import ./simulator { Faults, Tank }
-import ./speeds { BadSpeed }
+import ./speeds
 import ./tow { Acceleration, Meters, Speed, Tow, usual_acceleration, usual_speed }
 import ./tubes { Tube }
 
@@ -52,6 +52,22 @@ fn Options.run_at(self, speed: Speed) -> Tow {
   Tow { length: @run_length, speed, acceleration: @acceleration }
 }
 
+// A run that has too little time at speed. In a series, the refusal says which speed that is.
+data ShortRun { run: Tow, is_in_series: Bool }
+
+ShortRun is Shown {
+  fn text(self) -> LogLine {
+    which: Text = if @is_in_series { " for {@run.speed} m/s" } else { "" }
+    reason: Text = if @run.steady_time() > 0s {
+      "it has under {tow.min_steady_time.ms()} ms at speed"
+    } else {
+      "speeding up and braking alone take {@run.ramp_length().to_fixed(1)} m"
+    }
+
+    system.unquoted_line("the run is too short{which}, since {reason}")
+  }
+}
+
 // The speeds in the order to tow them, if the run is long enough for each.
 fn Options.towing_speeds(self) -> List<Speed> {
   claim if succeeds {
@@ -59,21 +75,13 @@ fn Options.towing_speeds(self) -> List<Speed> {
   }
 
   series: List<Speed> = match @speeds {
-    some(text) => speeds.parse(text) catch e { fail BadSpeed { message: "--speeds: {e.message}" } }
+    some(text) => speeds.parse(text)
     none => [@speed else usual_speed]
   }
 
   for speed in series {
     run = @run_at(speed)
-    if run.is_long_enough() { continue }
-    which: Text = if @speeds is none { "" } else { " for {speed} m/s" }
-    reason: Text = if run.steady_time() > 0s {
-      "it has under {tow.min_steady_time.ms()} ms at speed"
-    } else {
-      "speeding up and braking alone take {run.ramp_length().to_fixed(1)} m"
-    }
-
-    fail BadSpeed { message: "the run is too short{which}, since {reason}" }
+    if not run.is_long_enough() { fail ShortRun { run, is_in_series: @speeds is not none } }
   }
 
   series
@@ -93,7 +101,7 @@ fn Options.faults(self) -> Faults {
   }
 }
 
-fn refuse(message: Str) -> u8 { io.report(2, "towscan: {system.unquoted_line(message)}") }
+fn refuse(reason: LogLine) -> u8 { io.report(2, "towscan: {reason}") }
 
 // Returns whether all of the text was written.
 fn print_report(text: Str) -> Bool {
@@ -138,18 +146,13 @@ fn main() -> u8 {
   }
 
   options = cli.read<Options>("towscan") catch e { return cli.report(e) }
-  series = options.towing_speeds() catch e { return refuse(e.message) }
-  list = read_tubes(options.file) catch e {
-    return match e {
-      tubes.BadFile(problem) => refuse(problem.message)
-      io.Error(problem) => io.report(2, "towscan: {problem}")
-    }
-  }
+  series = options.towing_speeds() catch e { return refuse("{e}") }
+  list = read_tubes(options.file) catch e { return refuse("{e}") }
 
   // This is the last thing that can be refused, so that no refusal leaves a file behind.
   var csv_file: NewFile? = none
   if options.csv is some(name) {
-    csv_file = NewFile.create(name.path()) catch e { return io.report(2, "towscan: {e}") }
+    csv_file = NewFile.create(name.path()) catch e { return refuse("{e}") }
   }
 
   settings = scan.Settings { tolerance: options.tolerance, max_runs: options.max_runs }

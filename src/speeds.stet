@@ -1,7 +1,12 @@
-// Reads a series of speeds, such as 1,1.5,2.
+// Reads the list that --speeds is given, such as 1,1.5,2.
+import system
 import ./tow { Speed, speed_range }
 
 pub data BadSpeed { message: Text }
+
+pub BadSpeed is Shown {
+  fn text(self) -> LogLine { "--speeds: {system.unquoted_line(@message)}" }
+}
 
 pub fn parse(text: Str) -> List<Speed> {
   var speeds = List<Speed>()

@@ -1,6 +1,7 @@
 // Reads the list of tubes, and works out how quickly each one should settle.
 import csv
 import math { pi }
+import system
 import unicode
 import ./tow { Speed, speed_range }
 
@@ -22,6 +23,10 @@ pub data Truth { pressure: F64? = none, blocked_percent: F64 = 0.0 }
 pub data TubeList { tubes: List<Tube>, truths: List<Truth> } where tubes.size == truths.size
 
 pub data BadFile { message: Text }
+
+pub BadFile is Shown {
+  fn text(self) -> LogLine { system.unquoted_line(@message) }
+}
 
 data Row {
   hole: Text,
