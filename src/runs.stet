@@ -57,6 +57,9 @@ fn Scanner.make_runs(edit self, speed: Speed) -> Halt? {
     invariant Rig.launch.calls.size <= max_wasted_runs * work_done + @wasted_runs
     invariant @wasted_runs == 0 or @ledger.work_left() > 0
 
+    // The prover needs to be shown, at both ends of the body, that the `decreases` has gone down.
+    spec before = self
+    spec laps_before = laps_in_run
     if @is_launched and Rig.motion() is :at_rest {
       if @prepare_next_run() is some(halt) { return halt }
       laps_in_run = 0
@@ -69,9 +72,11 @@ fn Scanner.make_runs(edit self, speed: Speed) -> Halt? {
       @tally.discarded_visits += @unconfirmed_visits
       bad_laps += 1
       if bad_laps == max_bad_laps or not valve.find_mark(@ports()) { return :valve_fault }
+      prove @is_nearer_the_end(before, laps_in_run > laps_before)
       continue
     }
 
+    prove @is_nearer_the_end(before, laps_in_run > laps_before)
     bad_laps = 0
   }
 
@@ -124,4 +129,15 @@ spec fn Scanner.may_stop(self, halt: Halt?) -> Bool {
     some(:out_of_runs) => @settings.max_runs is some(limit) and @tally.runs >= limit
     some(:valve_fault) => @tally.misplaced_marks >= 5 or valve.find_mark returned false
   }
+}
+
+// The first part of `make_runs`'s `decreases` that has changed since `earlier` is now smaller.
+spec fn Scanner.is_nearer_the_end(self, earlier: Scanner, has_lapped: Bool) -> Bool {
+  if @ledger.work_left() != earlier.ledger.work_left() {
+    return @ledger.work_left() < earlier.ledger.work_left()
+  }
+
+  if @wasted_runs != earlier.wasted_runs { return @wasted_runs > earlier.wasted_runs }
+  if @is_launched != earlier.is_launched { return earlier.is_launched }
+  has_lapped
 }
